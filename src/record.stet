@@ -1,0 +1,110 @@
+// What a host keeps on its disk: the posts, and which hosts were running alongside it.
+//
+// Every part of a record only grows, so two records combine by taking the larger of each part, and
+// it doesn't matter how late an update arrives, or in what order.
+
+// A host's position in the list of hosts.
+pub type HostId = Size
+
+// A run lasts from when a host is switched on until it goes off. Each host numbers its own from 1,
+// and 0 stands for no run.
+pub type Run = Size
+
+pub data Post {
+  text: Text,
+  stamp: Size,  // How many posts its host held when it took this one.
+}
+
+// What a record says about one host.
+pub data Entry {
+  joined: Run = 1,         // Its latest run that asked to serve the board.
+  mourned: Run = 0,        // Its latest run that an available host has outlived.
+  posts: List<Post> = [],  // The posts that were written there, oldest first.
+}
+
+// An entry as it's sent to another host, which is thought to have the first `skipped` posts.
+pub data Update { joined: Run, mourned: Run, skipped: Size, posts: List<Post> }
+
+pub fn Update.post_count(self) -> Size { @skipped + @posts.size }
+
+fn Entry.update(self, already_held: Size) -> Update {
+  skipped = min(already_held, @posts.size)
+  Update { joined: @joined, mourned: @mourned, skipped, posts: @posts[skipped..] }
+}
+
+fn Entry.is_behind(self, update: Update) -> Bool {
+  @joined < update.joined or @mourned < update.mourned or @posts.size < update.post_count()
+}
+
+fn Entry.combine(edit self, update: Update) {
+  require update.skipped <= @posts.size
+
+  @joined = max(@joined, update.joined)
+  @mourned = max(@mourned, update.mourned)
+  overlap = @posts.size - update.skipped
+  if overlap < update.posts.size { @posts.extend(update.posts[overlap..]) }
+}
+
+pub type Record { pub readonly entries: List<Entry> }
+
+// The record of a new board, where every host is in its first run.
+pub fn Record.new(host_count: Size) -> Record {
+  Record { entries: List.filled(host_count, Entry {}) }
+}
+
+// Whether the host joined and nobody is known to have outlived it. On an open board, that means it
+// has to store each post. After an outage, it means that the host could have failed last.
+pub fn Record.lists(self, host: HostId) -> Bool { @entries[host].joined > @entries[host].mourned }
+
+pub fn Record.listed(self) -> List<HostId> { @hosts_where(host => @lists(host)) }
+
+pub fn Record.hosts_where(self, is_wanted: fn(HostId) -> Bool) -> List<HostId> {
+  var hosts = List<HostId>()
+  for host in 0..@entries.size {
+    if is_wanted(host) { hosts.push(host) }
+  }
+
+  hosts
+}
+
+pub fn Record.post_count(self) -> Size { @entries.sum(entry => entry.posts.size) }
+
+pub fn Record.join(edit self, host: HostId, run: Run) { @entries[host].joined = run }
+
+pub fn Record.mourn(edit self, host: HostId, run: Run) { @entries[host].mourned = run }
+
+pub fn Record.add_post(edit self, host: HostId, text: Str) {
+  stamp = @post_count()
+  @entries[host].posts.push(Post { text, stamp })
+}
+
+// This record, for a host that holds `already_held[i]` of the posts that were written at host i.
+pub fn Record.updates(self, already_held: [Size]) -> List<Update> {
+  List.filled_by(@entries.size, host => @entries[host].update(already_held[host]))
+}
+
+// Whether the updates bring every post that their record has and this one lacks. Records combine
+// whole or not at all, so nobody learns that a host was outlived without also getting its posts.
+pub fn Record.can_combine(self, updates: [Update]) -> Bool {
+  every host in 0..@entries.size { updates[host].skipped <= @entries[host].posts.size }
+}
+
+pub fn Record.is_behind(self, updates: [Update]) -> Bool {
+  any host in 0..@entries.size { @entries[host].is_behind(updates[host]) }
+}
+
+pub fn Record.combine(edit self, updates: [Update]) {
+  for host in 0..@entries.size { @entries[host].combine(updates[host]) }
+}
+
+// Each post, with the host where it was written. Hosts with the same posts show the same order, and
+// a post comes after all that its host held when it was written.
+pub fn Record.board(self) -> List<(HostId, Post)> {
+  var board = List<(HostId, Post)>()
+  for host, entry in @entries {
+    for post in entry.posts { board.push((host, post)) }
+  }
+
+  board.sort_by(((_, post)) => post.stamp)
+  board
+}
