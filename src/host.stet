@@ -1,0 +1,212 @@
+// The rules that each host follows. A host has no clock, and knows only its own disk and what it
+// has been sent.
+//
+// Hosts send each other their records whenever those change. A post is acknowledged once every host
+// that the record lists has stored it. In the same way, a returning host becomes available once
+// every listed host has stored that it joined. That one rule covers both rejoining an open board
+// and reopening a closed one, since the host that went down last is always among those listed.
+import ./record { HostId, Record, Run, Update }
+
+pub type Phase = off | returning | available
+
+// The only message that hosts send.
+pub data Report { from: HostId, run: Run, is_available: Bool, updates: List<Update> }
+
+// What a host has heard of another since it was last switched on.
+pub data Peer {
+  heard_run: Run = 0,           // The peer's latest run that sent a report.
+  combined_run: Run = 0,        // The latest whose report was combined with this host's record.
+  available_run: Run = 0,       // The latest that said, in such a report, that it was available.
+  ended_run: Run = 0,           // The latest that a crash notice named.
+  posts_held: List<Size>,       // How many of each host's posts the peer is known to have.
+  has_confirmed: Bool = false,  // It has stored that this run joined, and sent all its posts.
+  is_owed_report: Bool = false,
+}
+
+fn Peer.is_back(self) -> Bool { @combined_run > @ended_run }
+
+fn Peer.is_available(self) -> Bool { @available_run > @ended_run }
+
+pub type Host {
+  pub readonly id: HostId,
+
+  // These are on disk. Each method stores its change before anything is sent.
+  pub readonly run: Run,
+  pub readonly record: Record,
+
+  // These are lost when the host goes off.
+  pub readonly phase: Phase,
+  pub readonly peers: List<Peer>,          // By id. Its own is never used.
+  pub readonly next_to_acknowledge: Size,  // A position among the posts that were written here.
+}
+
+// A host of a new board, on which everyone starts out available.
+pub fn Host.new(id: HostId, host_count: Size) -> Host {
+  founder = Peer { heard_run: 1, posts_held: List.filled(host_count, 0) }
+  Host {
+    id,
+    run: 1,
+    record: Record(host_count),
+    phase: :available,
+    peers: List.filled(host_count, founder),
+    next_to_acknowledge: 0,
+  }
+}
+
+pub fn Host.switch_off(edit self) { @phase = :off }
+
+pub fn Host.switch_on(edit self) {
+  require @phase is :off
+
+  stranger = Peer { posts_held: List.filled(@peers.size, 0), is_owed_report: true }
+  @run += 1
+  @phase = :returning
+  @peers = List.filled(@peers.size, stranger)
+
+  // Whoever was waiting for an answer in the last run saw the host go down.
+  @next_to_acknowledge = @record.entries[@id].posts.size
+}
+
+// Stores a post, which is acknowledged later.
+pub fn Host.take_post(edit self, text: Str) {
+  require @phase is :available
+
+  @record.add_post(@id, text)
+  @owe_reports()
+}
+
+pub fn Host.receive_crash_notice(edit self, crashed: HostId, run: Run) {
+  @peers[crashed].ended_run = max(@peers[crashed].ended_run, run)
+}
+
+pub fn Host.receive_report(edit self, report: Report) {
+  @note_sender(report)
+
+  // A first report leaves out the posts, as its sender can't yet know which are needed.
+  if @record.can_combine(report.updates) { @combine(report) }
+}
+
+fn Host.note_sender(edit self, report: Report) {
+  edit peer = @peers[report.from]
+  if report.run > peer.heard_run {
+    peer.heard_run = report.run
+    peer.is_owed_report = true
+  }
+
+  for host, update in report.updates {
+    peer.posts_held[host] = max(peer.posts_held[host], update.post_count())
+  }
+}
+
+fn Host.combine(edit self, report: Report) {
+  if @record.is_behind(report.updates) { @owe_reports() }
+  @record.combine(report.updates)
+
+  edit peer = @peers[report.from]
+  peer.combined_run = max(peer.combined_run, report.run)
+  if report.is_available { peer.available_run = max(peer.available_run, report.run) }
+  if report.updates[@id].joined == @run { peer.has_confirmed = true }
+}
+
+// Hosts that are off are left out, since they send a report of their own when they return.
+fn Host.owe_reports(edit self) {
+  for edit peer in @peers {
+    if peer.heard_run > peer.ended_run { peer.is_owed_report = true }
+  }
+}
+
+// What a host does of its own accord. Each has a rule that says when, and a method that does it.
+pub type Duty = join | become_available | mourn(HostId) | acknowledge | report_to(HostId)
+
+pub fn Host.next_duty(self) -> Duty? {
+  if @phase is :off { return none }
+  if @should_join() { return :join }
+  if @may_become_available() { return :become_available }
+  for other in 0..@peers.size {
+    if @should_mourn(other) { return :mourn(other) }
+  }
+
+  if @may_acknowledge() { return :acknowledge }
+  for other, peer in @peers {
+    if other != @id and peer.is_owed_report { return :report_to(other) }
+  }
+
+  none
+}
+
+pub fn Host.has_joined(self) -> Bool { @record.entries[@id].joined == @run }
+
+// Whether the host is one of the others that this one's record lists.
+pub fn Host.depends_on(self, other: HostId) -> Bool { other != @id and @record.lists(other) }
+
+// Joining at once would be just as safe. But a host that has joined could have failed last, so a
+// short visit during an outage would give everyone one more host to wait for.
+fn Host.should_join(self) -> Bool {
+  if @phase is not :returning or @has_joined() { return false }
+  if @peers.any(peer => peer.is_available()) { return true }
+  @record.lists(@id) and every other, peer in @peers { not @depends_on(other) or peer.is_back() }
+}
+
+pub fn Host.join(edit self) {
+  @record.join(@id, @run)
+  @owe_reports()
+}
+
+pub fn Host.may_become_available(self) -> Bool {
+  if @phase is not :returning or not @has_joined() { return false }
+  every other, peer in @peers { not @depends_on(other) or peer.has_confirmed }
+}
+
+pub fn Host.become_available(edit self) {
+  require @may_become_available()
+
+  @phase = :available
+  @owe_reports()
+}
+
+// Only an available host may rule another out, as only it is sure to hold all that the other did.
+pub fn Host.should_mourn(self, other: HostId) -> Bool {
+  @phase is :available and @peers[other].ended_run > @record.entries[other].mourned
+}
+
+pub fn Host.mourn(edit self, other: HostId) {
+  require @should_mourn(other)
+
+  @record.mourn(other, @peers[other].ended_run)
+  @owe_reports()
+}
+
+pub fn Host.unacknowledged_count(self) -> Size {
+  @record.entries[@id].posts.size - @next_to_acknowledge
+}
+
+fn Host.is_holding_up_post(self, other: HostId) -> Bool {
+  @depends_on(other) and @peers[other].posts_held[@id] <= @next_to_acknowledge
+}
+
+pub fn Host.may_acknowledge(self) -> Bool {
+  if @phase is not :available or @unacknowledged_count() == 0 { return false }
+  every other in 0..@peers.size { not @is_holding_up_post(other) }
+}
+
+// A promise to an author, that a post which was written at this host is safe.
+pub data Receipt { host: HostId, position: Size, text: Text }
+
+pub fn Host.acknowledge(edit self) -> Receipt {
+  require @may_acknowledge()
+
+  position = @next_to_acknowledge
+  @next_to_acknowledge += 1
+  Receipt { host: @id, position, text: @record.entries[@id].posts[position].text }
+}
+
+pub fn Host.report_to(edit self, other: HostId) -> Report {
+  @peers[other].is_owed_report = false
+  updates = if @peers[other].heard_run > 0 {
+    @record.updates(@peers[other].posts_held)
+  } else {
+    @record.updates(@record.entries.map(entry => entry.posts.size))
+  }
+
+  Report { from: @id, run: @run, is_available: @phase is :available, updates }
+}

@@ -1,0 +1,99 @@
+// Does all of a host's duties, and returns the reports that it sent to one other host.
+fn Host.reports_for(edit self, wanted: HostId) -> List<Report> {
+  var reports = List<Report>()
+  while @next_duty() is some(duty) {
+    match duty {
+      :join => @join()
+      :become_available => @become_available()
+      :mourn(other) => @mourn(other)
+      :acknowledge => _ = @acknowledge()
+      :report_to(other) => {
+        report = @report_to(other)
+        if other == wanted { reports.push(report) }
+      }
+    }
+  }
+
+  reports
+}
+
+// Returns whether there was anything to send.
+fn send(edit from: Host, edit to: Host) -> Bool {
+  reports = from.reports_for(to.id)
+  for report in reports { to.receive_report(report) }
+  not reports.is_empty()
+}
+
+fn talk(edit first: Host, edit second: Host) {
+  while send(edit first, edit second) or send(edit second, edit first) {}
+}
+
+fn Host.restart(edit self) {
+  @switch_off()
+  @switch_on()
+}
+
+test "a post is acknowledged once every listed host has stored it" {
+  var ann = Host(0, 2), bo = Host(1, 2)
+  ann.take_post("hello")
+  expect send(edit ann, edit bo) and not ann.may_acknowledge()
+  expect send(edit bo, edit ann)
+  expect ann.acknowledge() == Receipt { host: 0, position: 0, text: "hello" }
+}
+
+test "a sole survivor acknowledges posts, and reopens the board alone" {
+  var ann = Host(0, 2)
+  ann.take_post("hello")
+  ann.receive_crash_notice(1, 1)
+  _ = ann.reports_for(1)
+  expect ann.unacknowledged_count() == 0
+
+  ann.restart()
+  _ = ann.reports_for(1)
+  expect ann.phase is :available
+}
+
+test "a returning host doesn't take a crash notice to mean that it went down last" {
+  var ann = Host(0, 2)
+  ann.restart()
+  ann.receive_crash_notice(1, 1)
+  _ = ann.reports_for(1)
+  expect ann.phase is :returning and ann.record.lists(1) and not ann.has_joined()
+}
+
+test "two hosts that each saw a different crash reopen the board together" {
+  var ann = Host(0, 4), bo = Host(1, 4)
+  ann.receive_crash_notice(2, 1)
+  bo.receive_crash_notice(3, 1)
+  _ = ann.reports_for(1)
+  _ = bo.reports_for(0)
+  ann.restart()
+  bo.restart()
+  talk(edit ann, edit bo)
+  expect ann.phase is :available and bo.phase is :available
+}
+
+test "a returning host gets the missing posts, and is recorded, before it's available" {
+  var ann = Host(0, 2), bo = Host(1, 2)
+  ann.receive_crash_notice(1, 1)
+  ann.take_post("while you were out")
+  _ = ann.reports_for(1)
+  bo.restart()
+
+  expect send(edit bo, edit ann) and send(edit ann, edit bo)
+  expect bo.record.post_count() == 1 and not ann.record.lists(1)
+  expect send(edit bo, edit ann)
+  expect ann.record.lists(1) and bo.phase is :returning
+  talk(edit ann, edit bo)
+  expect bo.phase is :available
+}
+
+test "a confirmation of an earlier run doesn't count" {
+  var ann = Host(0, 2), bo = Host(1, 2)
+  ann.take_post("old")
+  late = ann.reports_for(1)
+  bo.restart()
+  for report in late { bo.receive_report(report) }
+  _ = bo.reports_for(0)
+  expect bo.has_joined() and bo.phase is :returning
+}
