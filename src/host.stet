@@ -158,7 +158,7 @@ pub fn Host.may_become_available(self) -> Bool {
 }
 
 pub fn Host.become_available(edit self) {
-  require @may_become_available()
+  proved require @may_become_available()
 
   @phase = :available
   @owe_reports()
@@ -170,7 +170,7 @@ pub fn Host.should_mourn(self, other: HostId) -> Bool {
 }
 
 pub fn Host.mourn(edit self, other: HostId) {
-  require @should_mourn(other)
+  proved require @should_mourn(other)
 
   @record.mourn(other, @peers[other].ended_run)
   @owe_reports()
@@ -193,7 +193,7 @@ pub fn Host.may_acknowledge(self) -> Bool {
 pub data Receipt { host: HostId, position: Size, text: Text }
 
 pub fn Host.acknowledge(edit self) -> Receipt {
-  require @may_acknowledge()
+  proved require @may_acknowledge()
 
   position = @next_to_acknowledge
   @next_to_acknowledge += 1

@@ -1,0 +1,92 @@
+import random
+
+fn Cluster.finish_work(edit self, id: HostId) {
+  while @work(id) is not none { @expect_no_lost_posts() }
+}
+
+fn Cluster.settle(edit self, edit rng: random.Rng) {
+  for id in 0..@hosts.size { @finish_work(id) }
+  while not @in_flight.is_empty() {
+    index = rng.below(@in_flight.size)
+    receiver = @in_flight[index].to
+    @deliver(index)
+    @finish_work(receiver)
+  }
+}
+
+fn Cluster.expect_no_lost_posts(self) {
+  for host in @hosts {
+    if host.phase is not :available { continue }
+    for receipt in @receipts {
+      expect host.record.entries[receipt.host].posts.get(receipt.position)?.text == receipt.text
+    }
+  }
+}
+
+// Crashes come between any two steps, and a report may die with the run that sent it.
+fn Cluster.take_random_step(edit self, edit rng: random.Rng, calm: Int) {
+  id = rng.below(@hosts.size)
+  phase = @hosts[id].phase
+  match rng.below(5 + calm) {
+    0 => if phase is not :off { @switch_off(id) }
+    1 | 2 => if phase is :off { @switch_on(id) }
+    3 => if phase is :available { @post(id, "post {rng.next()}") }
+    4 => if @in_flight.find_where(packet => @is_orphan(packet)) is some(index) { @discard(index) }
+    else => if @in_flight.is_empty() or rng.chance(0.5) {
+      _ = @work(id)
+    } else {
+      @deliver(rng.below(@in_flight.size))
+    }
+  }
+}
+
+fn Cluster.is_orphan(self, packet: Packet) -> Bool {
+  packet.body is :report(report) and report.run <= latest_ended_run(@hosts[packet.from])
+}
+
+// Runs the check on many clusters, each after its own stretch of random steps.
+fn after_turmoil(check: fn(edit Cluster, edit random.Rng)) {
+  for seed in 0..600 {
+    var rng = random.new(seed), cluster = Cluster(1 + seed % 5)
+    calm = 5 << rng.below(5)
+    for _ in 0..rng.below(1500) {
+      cluster.take_random_step(edit rng, calm)
+      cluster.expect_no_lost_posts()
+    }
+
+    check(edit cluster, edit rng)
+  }
+}
+
+test "no acknowledged post is lost, and everyone ends up with the same board" {
+  var receipt_count = 0, outage_count = 0
+  after_turmoil((edit cluster, edit rng) => {
+    receipt_count += cluster.receipts.size
+    if not cluster.is_open() { outage_count += 1 }
+    for id in 0..cluster.hosts.size {
+      if cluster.hosts[id].phase is :off { cluster.switch_on(id) }
+    }
+
+    cluster.settle(edit rng)
+    for host in cluster.hosts {
+      expect host.phase is :available and host.unacknowledged_count() == 0
+      expect host.record.board() == cluster.hosts[0].record.board()
+    }
+  })
+
+  // The runs would show little if they had no posts or no outages.
+  expect receipt_count > 1000 and outage_count > 100
+}
+
+test "while one host is available, every host that's on becomes so, and posts are acknowledged" {
+  after_turmoil((edit cluster, edit rng) => {
+    if not cluster.is_open() { return }
+    cluster.settle(edit rng)
+    for id in 0..cluster.hosts.size {
+      if cluster.hosts[id].phase is not :off { cluster.post(id, "at once") }
+    }
+
+    cluster.settle(edit rng)
+    expect cluster.hosts.all(host => host.phase is :off or host.unacknowledged_count() == 0)
+  })
+}
