@@ -90,3 +90,35 @@ test "while one host is available, every host that's on becomes so, and posts ar
     expect cluster.hosts.all(host => host.phase is :off or host.unacknowledged_count() == 0)
   })
 }
+
+test "a host with nothing left to do is waiting exactly when it names someone" {
+  after_turmoil((edit cluster, edit rng) => {
+    id = rng.below(cluster.hosts.size)
+    cluster.finish_work(id)
+    host = cluster.hosts[id]
+    is_waiting =
+      host.phase is :returning or (host.phase is :available and host.unacknowledged_count() > 0)
+    expect host.awaited().is_empty() == not is_waiting
+  })
+}
+
+test "switching on only the hosts that a wait names ends it" {
+  var wait_count = 0
+  after_turmoil((edit cluster, edit rng) => {
+    cluster.settle(edit rng)
+    waiting = cluster.hosts.find_where(host => host.phase is :returning) else return
+    wait_count += 1
+    while cluster.hosts[waiting].phase is :returning {
+      named = cluster.hosts[waiting].awaited()
+      expect not named.is_empty()
+      for id in named {
+        expect cluster.hosts[id].phase is :off
+        cluster.switch_on(id)
+      }
+
+      cluster.settle(edit rng)
+    }
+  })
+
+  expect wait_count > 50
+}

@@ -152,9 +152,13 @@ pub fn Host.join(edit self) {
   @owe_reports()
 }
 
+pub fn Host.needs_answer(self, other: HostId) -> Bool {
+  @depends_on(other) and not @peers[other].has_confirmed
+}
+
 pub fn Host.may_become_available(self) -> Bool {
   if @phase is not :returning or not @has_joined() { return false }
-  every other, peer in @peers { not @depends_on(other) or peer.has_confirmed }
+  every other in 0..@peers.size { not @needs_answer(other) }
 }
 
 pub fn Host.become_available(edit self) {
@@ -209,4 +213,18 @@ pub fn Host.report_to(edit self, other: HostId) -> Report {
   }
 
   Report { from: @id, run: @run, is_available: @phase is :available, updates }
+}
+
+// The hosts that this one is waiting for, to become available or to acknowledge its next post.
+pub fn Host.awaited(self) -> List<HostId> {
+  match @phase {
+    :off => []
+    :available if @unacknowledged_count() == 0 => []
+    :available => @record.hosts_where(other => @is_holding_up_post(other))
+    :returning => {
+      // Hosts that are back will confirm by themselves once the absent ones have returned.
+      absent = @record.hosts_where(other => @needs_answer(other) and not @peers[other].is_back())
+      if absent.is_empty() { @record.hosts_where(other => @needs_answer(other)) } else { absent }
+    }
+  }
 }

@@ -97,3 +97,24 @@ test "a confirmation of an earlier run doesn't count" {
   _ = bo.reports_for(0)
   expect bo.has_joined() and bo.phase is :returning
 }
+
+test "a wait names the listed hosts that are absent, and shrinks as records combine" {
+  var ann = Host(0, 4), bo = Host(1, 4)
+  bo.receive_crash_notice(2, 1)
+  _ = bo.reports_for(0)
+  ann.restart()
+  bo.restart()
+  expect ann.awaited() == [1, 2, 3] and bo.awaited() == [0, 3]
+
+  talk(edit ann, edit bo)
+  expect ann.awaited() == [3] and bo.awaited() == [3]
+}
+
+test "a post's wait names the hosts that haven't stored it" {
+  var ann = Host(0, 3), bo = Host(1, 3)
+  expect ann.awaited().is_empty()
+  ann.take_post("hello")
+  expect ann.awaited() == [1, 2]
+  talk(edit ann, edit bo)
+  expect ann.awaited() == [2]
+}
