@@ -1,0 +1,142 @@
+// Puts what the hosts do into words. It sees the whole cluster, which no host does, but the reasons
+// that it gives come from each host's own record.
+import printf
+import ./cluster { Cluster }
+import ./host { Host }
+import ./record { HostId }
+
+pub type Narrator {
+  names: List<Text>,
+  story: Text = "",
+
+  // What was last said of each host, so that it isn't repeated until it changes.
+  told_records: List<Text?>,
+  told_waits: List<Text?>,
+}
+
+pub fn Narrator.new(names: [Text], cluster: Cluster) -> Narrator {
+  var narrator = Narrator { names, told_records: [], told_waits: List.filled(names.size, none) }
+  narrator.told_records = cluster.hosts.map(host => narrator.record_of(host))
+  narrator
+}
+
+// Returns what has been said since the last call.
+pub fn Narrator.take_story(edit self) -> Text { replace(edit @story, "") }
+
+fn Narrator.say(edit self, line: Str) { @story.add("  {printf.replace_control_chars(line)}\n") }
+
+fn in_words(items: [Text]) -> Text {
+  last = items.last() else return "nobody"
+  if items.size == 1 { last } else { "{items[..items.size - 1].join(", ")} and {last}" }
+}
+
+fn Narrator.list(self, hosts: [HostId]) -> Text { in_words(hosts.map(id => @names[id])) }
+
+fn posts(count: Int) -> Text { count.with_noun("post", "posts") }
+
+pub fn Narrator.went_off(edit self, host: Host) {
+  pending = host.unacknowledged_count()
+  loose_end = if pending > 0 { ", leaving {posts(pending)} unacknowledged" } else { "" }
+  @say("{@names[host.id]} goes off{loose_end}.")
+}
+
+pub fn Narrator.closed(edit self) { @say("No host is available, so the board is closed.") }
+
+pub fn Narrator.came_back(edit self, host: Host) {
+  held = posts(host.record.post_count())
+  @say("{@names[host.id]} is back with {held}. Its record lists {@list(host.record.listed())}.")
+}
+
+pub fn Narrator.copied(edit self, to: HostId, from: HostId, count: Size) {
+  missing = count.with_noun("missing post", "missing posts")
+  @say("{@names[to]} copies {missing} from {@names[from]}.")
+}
+
+pub fn Narrator.reopened(edit self, host: Host) {
+  group = host.record.listed()
+  combined = if group.size > 1 { ", and their copies are now combined" } else { "" }
+  @say("{@names[host.id]} reopens the board with {posts(host.record.post_count())}.")
+  @say("  Only {@list(group)} could have failed last{combined}.")
+
+  outlived = host.record.hosts_where(other => not host.record.lists(other))
+  if not outlived.is_empty() {
+    @say("  The records show that {@list(outlived)} went down earlier.")
+  }
+}
+
+pub fn Narrator.rejoined(edit self, host: Host) {
+  @say("{@names[host.id]} is available again, with {posts(host.record.post_count())}.")
+}
+
+pub fn Narrator.acknowledged(edit self, host: Host, text: Str) {
+  @say("{@names[host.id]} acknowledges \"{text}\", stored at {@list(host.record.listed())}.")
+}
+
+pub fn Narrator.refused(edit self, host: Host) {
+  state = if host.phase is :off { "is off" } else { "isn't available yet" }
+  @say("Refused: {@names[host.id]} {state}.")
+}
+
+pub fn Narrator.already(edit self, id: HostId, state: Str) {
+  @say("{@names[id]} is already {state}.")
+}
+
+pub fn Narrator.show_board(edit self, host: Host) {
+  board = host.record.board()
+  if board.is_empty() { @say("There are no posts.") }
+  for index, (origin, post) in board { @say("{index + 1}. [{@names[origin]}] {post.text}") }
+}
+
+pub fn Narrator.show_status(edit self, cluster: Cluster) {
+  state = if cluster.is_open() { "open" } else { "closed" }
+  @say("The board is {state}, and has acknowledged {posts(cluster.receipts.size)}.")
+  for host in cluster.hosts {
+    holdings = "{posts(host.record.post_count())}, record lists {@list(host.record.listed())}"
+    @say("{@names[host.id]}: {host.phase}, {holdings}.")
+  }
+}
+
+// Tells of the records and waits that have changed, or with `repeats_waits`, of every wait.
+pub fn Narrator.explain(edit self, cluster: Cluster, repeats_waits: Bool) {
+  records = cluster.hosts.map(host => @record_of(host))
+  for news, hosts in changes(@told_records, records) {
+    @say("{@list(hosts)} {if hosts.size == 1 { "records" } else { "record" }} {news}")
+  }
+
+  waits = cluster.hosts.map(host => @wait_of(host, cluster))
+  if repeats_waits { @told_waits = List.filled(waits.size, none) }
+  for news, hosts in changes(@told_waits, waits) {
+    @say("{@list(hosts)} {if hosts.size == 1 { "waits" } else { "wait" }} {news}")
+  }
+
+  @told_records = records
+  @told_waits = waits
+}
+
+// Each new thing that there is to say, with the hosts that it's about.
+fn changes(told: [Text?], current: [Text?]) -> Map<Text, List<HostId>> {
+  var hosts_by_news = Map<Text, List<HostId>>()
+  for id, news in current {
+    if news is some(words) and news != told[id] { hosts_by_news.get_or_insert(words, []).push(id) }
+  }
+
+  hosts_by_news
+}
+
+fn Narrator.record_of(self, host: Host) -> Text? {
+  if host.phase is not :available { return none }
+  "who is running: {@list(host.record.listed())}."
+}
+
+fn Narrator.wait_of(self, host: Host, cluster: Cluster) -> Text? {
+  awaited = host.awaited()
+  if awaited.is_empty() { return none }
+
+  named = in_words(awaited.map(id => {
+    state = if cluster.hosts[id].phase is :off { "off" } else { "on, but delayed" }
+    "{@names[id]} ({state})"
+  }))
+
+  if host.phase is :returning { return "for {named}, which might hold newer posts." }
+  "for {named} to store a post, or to be reported down."
+}

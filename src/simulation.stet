@@ -1,0 +1,143 @@
+// Drives a cluster through a series of actions, and delivers its packets in an order that a seed
+// decides.
+import random
+import ./cluster { Cluster, Packet }
+import ./narrator { Narrator }
+import ./record { HostId }
+
+// One direction between two hosts. It also carries the notice that `from` has crashed.
+pub data Link { from: HostId, to: HostId }
+
+pub type Action =
+  | on(List<HostId>)
+  | off(List<HostId>)
+  | post(HostId, Text)
+  | read(HostId)
+  | hold(Link)
+  | release(Link)
+  | status
+
+pub type Simulation {
+  pub readonly cluster: Cluster,
+  pub readonly held: Set<Link>,
+  rng: random.Rng,
+  narrator: Narrator,
+}
+
+pub fn Simulation.new(names: [Text], seed: Int) -> Simulation {
+  cluster = Cluster(names.size)
+  narrator = Narrator(names, cluster)
+  Simulation { cluster, held: Set(), rng: random.new(seed), narrator }
+}
+
+// Takes the action, delivers the packets that aren't held, and tells what happened. With
+// `max_deliveries`, some packets may still be on their way when the next action comes.
+pub fn Simulation.play(edit self, action: Action, max_deliveries: Size? = none) -> Text {
+  match action {
+    :on(ids) => for id in ids { @switch_on(id) }
+    :off(ids) => @switch_off(ids)
+    :post(id, text) => if @admits_users(id) {
+      @cluster.post(id, text)
+      @finish_work(id)
+    }
+    :read(id) => if @admits_users(id) { @narrator.show_board(@cluster.hosts[id]) }
+    :hold(link) => @held.add(link)
+    :release(link) => @held.swap_remove(link)
+    :status => @narrator.show_status(@cluster)
+  }
+
+  var delivered = 0
+  while delivered != max_deliveries and @pick_packet() is some(index) {
+    @deliver(index)
+    delivered += 1
+  }
+
+  @narrator.explain(@cluster, repeats_waits: action is :on(_) | :off(_) | :status)
+  @narrator.take_story()
+}
+
+fn Simulation.switch_on(edit self, id: HostId) {
+  if @cluster.hosts[id].phase is not :off { return @narrator.already(id, "on") }
+  @cluster.switch_on(id)
+  @narrator.came_back(@cluster.hosts[id])
+  @finish_work(id)
+}
+
+// They all go off before any of them hears of another's crash.
+fn Simulation.switch_off(edit self, ids: [HostId]) {
+  was_open = @cluster.is_open()
+  for id in ids {
+    if @cluster.hosts[id].phase is :off {
+      @narrator.already(id, "off")
+    } else {
+      @narrator.went_off(@cluster.hosts[id])
+      @cluster.switch_off(id)
+    }
+  }
+
+  if was_open and not @cluster.is_open() { @narrator.closed() }
+}
+
+fn Simulation.admits_users(edit self, id: HostId) -> Bool {
+  is_available = @cluster.hosts[id].phase is :available
+  if not is_available { @narrator.refused(@cluster.hosts[id]) }
+  is_available
+}
+
+fn Simulation.is_held(self, packet: Packet) -> Bool {
+  @held.has(Link { from: packet.from, to: packet.to })
+}
+
+fn Simulation.pick_packet(edit self) -> Size? {
+  count = @cluster.in_flight.size
+  if count == 0 { return none }
+  start = @rng.below(count)
+  for offset in 0..count {
+    index = (start + offset) % count
+    if not @is_held(@cluster.in_flight[index]) { return index }
+  }
+
+  none
+}
+
+fn Simulation.deliver(edit self, index: Size) {
+  (from, to) = (@cluster.in_flight[index].from, @cluster.in_flight[index].to)
+  had = @cluster.hosts[to].record.post_count()
+  @cluster.deliver(index)
+
+  copied = @cluster.hosts[to].record.post_count() - had
+  if copied > 0 and @cluster.hosts[to].phase is :returning { @narrator.copied(to, from, copied) }
+  @finish_work(to)
+}
+
+fn Simulation.finish_work(edit self, id: HostId) {
+  was_open = @cluster.is_open()
+  while @cluster.work(id) is some(duty) {
+    match duty {
+      :become_available if was_open => @narrator.rejoined(@cluster.hosts[id])
+      :become_available => @narrator.reopened(@cluster.hosts[id])
+      :acknowledge => {
+        receipt = @cluster.receipts.last() else panic("acknowledging a post makes a receipt")
+        @narrator.acknowledged(@cluster.hosts[id], receipt.text)
+      }
+      :report_to(_) => @discard_superseded_report()
+      :join | :mourn(_) => {}
+    }
+  }
+}
+
+// The report that was just sent says all that its run's last one on that link did. Each repeats the
+// posts that aren't yet confirmed, so keeping them all on a held link would fill the memory.
+fn Simulation.discard_superseded_report(edit self) {
+  newest = @cluster.in_flight.last() else panic("a report was just sent")
+  if not @is_held(newest) { return }
+  earlier = @cluster.in_flight[..@cluster.in_flight.size - 1]
+  if earlier.find_where(packet => supersedes(newest, packet)) is some(index) {
+    @cluster.discard(index)
+  }
+}
+
+fn supersedes(newer: Packet, older: Packet) -> Bool {
+  (:report(new_report), :report(old_report)) = (newer.body, older.body) else return false
+  newer.from == older.from and newer.to == older.to and new_report.run == old_report.run
+}
