@@ -43,3 +43,62 @@ test "a held link delays posts without piling up reports" {
 
     """
 }
+
+// A model of a board whose messages all arrive between one action and the next. It knows the truth,
+// and keeps no records: whoever went down last has to come back.
+type Model { on: Set<HostId>, last_group: Set<HostId>, texts: List<Text> = [] }
+
+fn Model.is_open(self) -> Bool { @on.has_all(@last_group) }
+
+fn Model.switch_on(edit self, ids: [HostId]) {
+  @on.extend(ids)
+  if @is_open() { @last_group = @on }
+}
+
+fn Model.switch_off(edit self, ids: [HostId]) {
+  was_open = @is_open()
+  @on.retain(id => not ids.has(id))
+  if was_open and not @on.is_empty() { @last_group = @on }
+}
+
+fn some_hosts(edit rng: random.Rng) -> List<HostId> {
+  rng.sample<HostId>([ann, bo, cy, dee], rng.between(1, 3))
+}
+
+test "the board is open exactly when all who went down last are back" (seed: Int) {
+  var rng = random.new(seed), simulation = Simulation(names, seed)
+  var model = Model { on: Set.of([ann, bo, cy, dee]), last_group: Set.of([ann, bo, cy, dee]) }
+  for step in 0..60 {
+    ids = some_hosts(edit rng)
+    match rng.below(3) {
+      0 => {
+        model.switch_on(ids)
+        _ = simulation.play(:on(ids))
+      }
+      1 => {
+        model.switch_off(ids)
+        _ = simulation.play(:off(ids))
+      }
+      else => {
+        if model.is_open() and model.on.has(ids[0]) { model.texts.push("{step}") }
+        _ = simulation.play(:post(ids[0], "{step}"))
+      }
+    }
+
+    expect simulation.cluster.receipts.map(receipt => receipt.text) == model.texts
+    for host in simulation.cluster.hosts {
+      if not model.on.has(host.id) {
+        expect host.phase is :off
+      } else if model.is_open() {
+        expect host.phase is :available
+        expect host.record.board().map(((_, post)) => post.text) == model.texts
+      } else {
+        expect host.phase is :returning
+        expect not host.awaited().is_empty() and not host.awaited().any(id => model.on.has(id))
+        if model.on.has_any(model.last_group) {
+          expect Set.of(host.awaited()) == model.last_group.difference(model.on)
+        }
+      }
+    }
+  }
+}
