@@ -2,23 +2,34 @@
 import cli
 import io
 import printf
+import random
 import system
+import ./chance
 import ./script { Script }
 import ./simulation { Action, Simulation }
 
 // Simulates bulletin board hosts that go down and return, and explains each restart or wait.
 data Options {
-  seed: Int = 1,  // decides the order in which messages arrive
+  seed: Int = 1,  // decides the order of messages, and what happens in a random run
   command: Command,
 }
 
 type Command =
-  | run(RunOptions)  // play a script, from a file or standard input
+  | run(RunOptions)        // play a script, from a file or standard input
+  | random(RandomOptions)  // switch hosts off and on at random, and post to them
 
 data RunOptions { file: cli.File? }
 
+data RandomOptions {
+  hosts: Names = ["ann", "bo", "cy", "dee"],
+  steps: Size = 40,  // how many actions to take
+}
+
+type Names = List<Text> where Set.of(it).size == it.size, "two hosts have the same name"
+
 Options is cli.Cli { command as "COMMAND" }
 RunOptions is cli.Cli { file as "FILE" }
+RandomOptions is cli.Cli { hosts as "HOST" }
 
 fn print_step(action: Action, names: [Text], story: Str) {
   Console.print("> {printf.replace_control_chars(script.line_for(action, names))}")
@@ -37,11 +48,27 @@ fn run_script(file: cli.File?, seed: Int) -> u8 {
   0
 }
 
+fn run_random(names: [Text], steps: Size, seed: Int) -> u8 {
+  var simulation = Simulation(names, seed), rng = random.stream(seed, 1)
+  for step in 1..=steps {
+    action = chance.choose_action(edit rng, simulation, step)
+    max_deliveries = chance.choose_max_deliveries(edit rng, names.size)
+    print_step(action, names, simulation.play(action, max_deliveries))
+  }
+
+  for action in chance.closing_actions(simulation) + [Action.status] {
+    print_step(action, names, simulation.play(action))
+  }
+
+  0
+}
+
 fn refuse(message: Str) -> u8 { io.report(2, "lastdown: {system.unquoted_line(message)}") }
 
 fn main() -> u8 {
   options = cli.read<Options>("lastdown") catch e { return cli.report(e) }
   match options.command {
     :run(run) => run_script(run.file, options.seed)
+    :random(run) => run_random(run.hosts, run.steps, options.seed)
   }
 }

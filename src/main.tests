@@ -67,3 +67,23 @@ test "a post can't send control codes to the terminal" with scenarios {
     expect not story_of("hosts ann\npost ann \u{1b}[2J\nread ann", 1).contains("\u{1b}")
   })
 }
+
+test "a random run repeats by its seed, and ends with every host available" with scenarios {
+  with_tool(() => {
+    (hosts, count) = each(("", 4), ("a", 1), ("a b", 2), ("a b c d e f", 6))
+    command = "random {hosts} --steps 100 --seed {each(1..=3)}"
+    result = run_command(command)
+    expect result.exit_code == 0 and result == run_command(command)
+    expect result.stdout.contains("reopens the board")
+
+    (_, status) = result.stdout.cut_text("> status\n")
+    expect status is some(lines) and lines.count(": available, ") == count
+  })
+}
+
+test "a random run refuses bad options" with scenarios {
+  with_tool(() => {
+    result = run_command(each("random a a", "random --steps -1", "random --seed x"))
+    expect result.exit_code == 2 and result.stdout == ""
+  })
+}

@@ -43,7 +43,7 @@ pub fn Simulation.play(edit self, action: Action, max_deliveries: Size? = none) 
     :read(id) => if @admits_users(id) { @narrator.show_board(@cluster.hosts[id]) }
     :hold(link) => @held.add(link)
     :release(link) => @held.swap_remove(link)
-    :status => @narrator.show_status(@cluster)
+    :status => {}  // It's shown once the packets have arrived.
   }
 
   var delivered = 0
@@ -52,6 +52,7 @@ pub fn Simulation.play(edit self, action: Action, max_deliveries: Size? = none) 
     delivered += 1
   }
 
+  if action is :status { @narrator.show_status(@cluster) }
   @narrator.explain(@cluster, repeats_waits: action is :on(_) | :off(_) | :status)
   @narrator.take_story()
 }

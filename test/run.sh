@@ -19,3 +19,6 @@ code=0
 echo "off ann" | "$PROGRAM" run 2> err || code=$?
 test "$code" = 2
 grep -qF 'line 1' err
+
+"$PROGRAM" random a b c d e f g h --steps 20000 > out
+test "$(tail -n 12 out | grep -c ': available, ')" = 8
