@@ -93,9 +93,16 @@ fn Host.note_sender(edit self, report: Report) {
     peer.is_owed_report = true
   }
 
-  for host, update in report.updates {
-    peer.posts_held[host] = max(peer.posts_held[host], update.post_count())
+  raise_counts(edit peer.posts_held, report.updates)
+}
+
+fn raise_counts(edit counts: [Size], updates: [Update]) {
+  claim counts.size <= updates.size
+  claim every host, count in counts {
+    count == max((old counts)[host], updates[host].skipped + updates[host].posts.size)
   }
+
+  for host in 0..counts.size { counts[host] = max(counts[host], updates[host].post_count()) }
 }
 
 fn Host.combine(edit self, report: Report) {
@@ -110,6 +117,11 @@ fn Host.combine(edit self, report: Report) {
 
 // Hosts that are off are left out, since they send a report of their own when they return.
 fn Host.owe_reports(edit self) {
+  claim @peers.size == old @peers.size
+  claim every other, peer in @peers {
+    peer == Peer { ..(old @peers)[other], is_owed_report: peer.is_owed_report }
+  }
+
   for edit peer in @peers {
     if peer.heard_run > peer.ended_run { peer.is_owed_report = true }
   }
@@ -217,6 +229,24 @@ pub fn Host.report_to(edit self, other: HostId) -> Report {
 
 // The hosts that this one is waiting for, to become available or to acknowledge its next post.
 pub fn Host.awaited(self) -> List<HostId> {
+  // A wait names only other hosts that the record hasn't ruled out.
+  claim every other in result { other < @record.entries.size and @depends_on(other) }
+
+  // A returning host names someone for as long as it needs an answer, and names everyone who's
+  // needed and isn't back.
+  claim if @phase is :returning {
+    every other in 0..@record.entries.size {
+      if @needs_answer(other) {
+        result.has(other) or (@peers[other].is_back() and not result.is_empty())
+      }
+    }
+  }
+
+  // A post that can't be acknowledged yet is waiting for someone.
+  claim if @phase is :available and @peers.size == @record.entries.size {
+    result.is_empty() == (@unacknowledged_count() == 0 or @may_acknowledge())
+  }
+
   match @phase {
     :off => []
     :available if @unacknowledged_count() == 0 => []

@@ -27,7 +27,29 @@ pub data Update { joined: Run, mourned: Run, skipped: Size, posts: List<Post> }
 
 pub fn Update.post_count(self) -> Size { @skipped + @posts.size }
 
+// Whether the update carries all of the entry, apart from the posts that it skips.
+pub spec fn Update.describes(self, entry: Entry) -> Bool {
+  @joined == entry.joined
+    and @mourned == entry.mourned
+    and @skipped + @posts.size == entry.posts.size
+    and every at in 0..@posts.size { @posts[at] == entry.posts[@skipped + at] }
+}
+
+// Whether the entry has the larger of each part of the other two, and nothing else.
+pub spec fn Entry.is_combination(self, before: Entry, update: Update) -> Bool {
+  @joined == max(before.joined, update.joined)
+    and @mourned == max(before.mourned, update.mourned)
+    and update.skipped <= before.posts.size
+    and @posts.size == max(before.posts.size, update.skipped + update.posts.size)
+    and every at in 0..@posts.size {
+      @posts[at]
+        == if at < before.posts.size { before.posts[at] } else { update.posts[at - update.skipped] }
+    }
+}
+
 fn Entry.update(self, already_held: Size) -> Update {
+  claim result.describes(self)
+
   skipped = min(already_held, @posts.size)
   Update { joined: @joined, mourned: @mourned, skipped, posts: @posts[skipped..] }
 }
@@ -38,6 +60,7 @@ fn Entry.is_behind(self, update: Update) -> Bool {
 
 fn Entry.combine(edit self, update: Update) {
   require update.skipped <= @posts.size
+  claim @is_combination(old self, update)
 
   @joined = max(@joined, update.joined)
   @mourned = max(@mourned, update.mourned)
@@ -80,6 +103,9 @@ pub fn Record.add_post(edit self, host: HostId, text: Str) {
 
 // This record, for a host that holds `already_held[i]` of the posts that were written at host i.
 pub fn Record.updates(self, already_held: [Size]) -> List<Update> {
+  claim result.size == @entries.size
+  claim every host in 0..@entries.size { result[host].describes(@entries[host]) }
+
   List.filled_by(@entries.size, host => @entries[host].update(already_held[host]))
 }
 
@@ -94,6 +120,11 @@ pub fn Record.is_behind(self, updates: [Update]) -> Bool {
 }
 
 pub fn Record.combine(edit self, updates: [Update]) {
+  claim @entries.size == old @entries.size and @entries.size <= updates.size
+  claim every host in 0..@entries.size {
+    @entries[host].is_combination((old @entries)[host], updates[host])
+  }
+
   for host in 0..@entries.size { @entries[host].combine(updates[host]) }
 }
 
