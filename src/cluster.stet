@@ -2,6 +2,7 @@
 // which comes next, so a packet can be delayed for any time and a host can go off at any moment.
 import ./host { Duty, Host, Receipt, Report }
 import ./record { HostId, Run }
+import ./safety { Fact, History, Survivor }
 
 // A crash notice comes from the network, and says that a run of the packet's `from` has ended.
 pub type Body = report(Report) | crash_notice(Run)
@@ -12,6 +13,31 @@ pub type Cluster {
   pub readonly hosts: List<Host>,
   pub readonly in_flight: List<Packet>,
   pub readonly receipts: List<Receipt>,  // One for each acknowledged post. No host reads these.
+  history: ProofOnly<History>,
+  survivor: ProofOnly<Survivor>,
+}
+  // An available host lacks no acknowledged post.
+  claim every host in @hosts {
+    if host.phase is :available {
+      every receipt in @receipts { receipt.position < safety.posts(host, receipt.host) }
+    }
+  }
+
+  // The rest are why that stays true.
+  claim safety.is_safe(@hosts, @history)
+  claim safety.is_survivor(@survivor, @hosts, @history.facts)
+  claim every packet in @in_flight { is_genuine(packet, @hosts, @history.sent) }
+  claim every receipt in @receipts { is_settled(receipt, @history.facts) }
+
+spec fn is_genuine(packet: Packet, hosts: [Host], sent: [Report]) -> Bool {
+  match packet.body {
+    :report(report) => sent.has(report)
+    :crash_notice(run) => packet.from < hosts.size and run <= safety.ended(hosts[packet.from])
+  }
+}
+
+spec fn is_settled(receipt: Receipt, facts: [Fact]) -> Bool {
+  any fact in facts { fact.host == receipt.host and fact.posts > receipt.position }
 }
 
 pub fn Cluster.new(host_count: Size) -> Cluster {
@@ -21,6 +47,8 @@ pub fn Cluster.new(host_count: Size) -> Cluster {
     hosts: List.filled_by(host_count, id => Host(id, host_count)),
     in_flight: [],
     receipts: [],
+    history: proof_only(History { sent: [], facts: [] }),
+    survivor: proof_only(Survivor { host: 0, run: 1 }),
   }
 }
 
@@ -32,12 +60,14 @@ fn latest_ended_run(host: Host) -> Run {
 
 pub fn Cluster.switch_off(edit self, id: HostId) {
   @hosts[id].switch_off()
+  proof safety.one_host_changes(old @hosts, @hosts, @history, id)
   for other in 0..@hosts.size { @send_crash_notice(id, other) }
 }
 
 // The host is told of the crashes that it missed, with the usual delays.
 pub fn Cluster.switch_on(edit self, id: HostId) {
   @hosts[id].switch_on()
+  proof safety.one_host_changes(old @hosts, @hosts, @history, id)
   for other in 0..@hosts.size { @send_crash_notice(other, id) }
 }
 
@@ -48,17 +78,29 @@ fn Cluster.send_crash_notice(edit self, from: HostId, to: HostId) {
   }
 }
 
-pub fn Cluster.post(edit self, id: HostId, text: Str) { @hosts[id].take_post(text) }
+pub fn Cluster.post(edit self, id: HostId, text: Str) {
+  @hosts[id].take_post(text)
+  proof safety.one_host_changes(old @hosts, @hosts, @history, id)
+}
 
 // A packet is lost if its host is off when it arrives.
 pub fn Cluster.deliver(edit self, index: Size) {
   packet = @in_flight.swap_remove(index)
-  edit receiver = @hosts[packet.to]
-  if receiver.phase is :off { return }
+  if @hosts[packet.to].phase is :off { return }
   match packet.body {
-    :report(report) => receiver.receive_report(report)
-    :crash_notice(run) => receiver.receive_crash_notice(packet.from, run)
+    :report(report) => @deliver_report(packet.to, report)
+    :crash_notice(run) => {
+      @hosts[packet.to].receive_crash_notice(packet.from, run)
+      proof safety.one_host_changes(old @hosts, @hosts, @history, packet.to)
+    }
   }
+}
+
+fn Cluster.deliver_report(edit self, id: HostId, report: Report) {
+  proved require @history.sent.has(report)
+
+  @hosts[id].receive_report(report)
+  proof safety.report_arrives(old @hosts, @hosts, @history, id, report)
 }
 
 pub fn Cluster.discard(edit self, index: Size) { _ = @in_flight.swap_remove(index) }
@@ -67,15 +109,67 @@ pub fn Cluster.discard(edit self, index: Size) { _ = @in_flight.swap_remove(inde
 pub fn Cluster.work(edit self, id: HostId) -> Duty? {
   duty = try @hosts[id].next_duty()
   match duty {
-    :join => @hosts[id].join()
-    :become_available => @hosts[id].become_available()
-    :mourn(other) => @hosts[id].mourn(other)
-    :acknowledge => @receipts.push(@hosts[id].acknowledge())
-    :report_to(other) => {
-      report = @hosts[id].report_to(other)
-      @in_flight.push(Packet { from: id, to: other, body: :report(report) })
-    }
+    :join => @join(id)
+    :become_available => @make_available(id)
+    :mourn(other) => @mourn(id, other)
+    :acknowledge => @acknowledge(id)
+    :report_to(other) => @send_report(id, other)
   }
 
   duty
+}
+
+fn Cluster.join(edit self, id: HostId) {
+  @hosts[id].join()
+  proof safety.one_host_changes(old @hosts, @hosts, @history, id)
+}
+
+fn Cluster.make_available(edit self, id: HostId) {
+  proved require id < @hosts.size and @hosts[id].may_become_available()
+
+  spec fact = Fact {
+    host: id,
+    joined: @hosts[id].run,
+    posts: 0,
+    witness: @survivor.host,
+    witness_run: @survivor.run,
+  }
+
+  proof safety.join_is_settled(@hosts, @history, id, fact)
+  @history = proof_only(History { ..@history, facts: @history.facts + [fact] })
+  @hosts[id].become_available()
+  proof safety.one_host_changes(old @hosts, @hosts, @history, id)
+}
+
+fn Cluster.mourn(edit self, id: HostId, other: HostId) {
+  proved require id < @hosts.size and other < @hosts.size and @hosts[id].should_mourn(other)
+
+  @hosts[id].mourn(other)
+  @survivor = proof_only(Survivor { host: id, run: @hosts[id].run })
+  proof safety.one_host_changes(old @hosts, @hosts, @history, id)
+}
+
+fn Cluster.acknowledge(edit self, id: HostId) {
+  proved require id < @hosts.size and @hosts[id].may_acknowledge()
+
+  spec fact = Fact {
+    host: id,
+    joined: 1,
+    posts: @hosts[id].next_to_acknowledge + 1,
+    witness: id,
+    witness_run: @hosts[id].run,
+  }
+
+  proof safety.fact_is_settled(@hosts, @history, id, fact)
+  @history = proof_only(History { ..@history, facts: @history.facts + [fact] })
+  @receipts.push(@hosts[id].acknowledge())
+  proof safety.one_host_changes(old @hosts, @hosts, @history, id)
+}
+
+fn Cluster.send_report(edit self, from: HostId, to: HostId) {
+  report = @hosts[from].report_to(to)
+  proof safety.one_host_changes(old @hosts, @hosts, @history, from)
+  proof safety.report_is_sent(@hosts, @history, report)
+  @history = proof_only(History { ..@history, sent: @history.sent + [report] })
+  @in_flight.push(Packet { from, to, body: :report(report) })
 }

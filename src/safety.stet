@@ -322,3 +322,62 @@ pub proof fn fact_is_settled(hosts: [Host], history: History, id: Int, fact: Fac
 
   prove has_witnesses(next.facts, hosts.size)
 }
+
+// A returning host's join is settled once it has every answer. The survivor is the witness.
+pub proof fn join_is_settled(hosts: [Host], history: History, id: Int, fact: Fact) {
+  require is_safe(hosts, history), 0 <= id < hosts.size
+  require hosts[id].phase is not :off, has_all_answers(hosts[id])
+  require fact.host == id, fact.joined == hosts[id].run == joined(hosts[id], id), fact.posts == 0
+  require is_survivor(Survivor { host: fact.witness, run: fact.witness_run }, hosts, history.facts)
+  claim is_safe(hosts, History { ..history, facts: history.facts + [fact] })
+  claim knows_all(hosts[id], history.facts + [fact])
+
+  host = hosts[id]
+  answers_bring_every_fact(hosts, history, id, history.facts.size)
+  prove is_sound_host(host, hosts, history)
+  prove lists(host, fact.witness)
+  prove is_stored_by_listed(fact, hosts, host)
+  prove has_heard_witness(host, fact, history.sent) by { cases fact.witness == id }
+  fact_is_settled(hosts, history, id, fact)
+}
+
+// Whether a host's record and peers are what `Host.receive_report` may leave.
+pub spec fn has_received(before: Host, after: Host, report: Report) -> Bool {
+  after.run == before.run
+    and after.phase == before.phase
+    and after.peers.size == before.peers.size
+    and forgets_nothing(before, after)
+    and (after.record == before.record or includes(after, report))
+    and every x in 0..before.peers.size {
+      joined(after, x) <= max(joined(before, x), says_joined(report, x))
+        and mourned(after, x) <= max(mourned(before, x), says_mourned(report, x))
+        and noticed(after, x) == noticed(before, x)
+        and (own_posts_at(after, x) == own_posts_at(before, x)
+          or (x == report.from and own_posts_at(after, x) == says_posts(report, before.id)))
+        and (is_confirmed_by(after, x) == is_confirmed_by(before, x)
+          or (x == report.from
+            and says_joined(report, before.id) == before.run
+            and includes(after, report)))
+    }
+}
+
+pub proof fn report_arrives(
+  before: [Host],
+  after: [Host],
+  history: History,
+  id: Int,
+  report: Report,
+) {
+  require is_safe(before, history), differ_only_at(before, after, id)
+  require history.sent.has(report), has_received(before[id], after[id], report)
+  claim is_safe(after, history)
+
+  prove is_sound_host(before[id], before, history)
+  prove is_sound_report(report, before, history.facts)
+  prove is_truthful(before[report.from], before)
+  prove is_truthful(after[id], after)
+  prove is_confirmed_truly(after[id], history.sent)
+  prove is_informed(after[id], history.facts)
+
+  one_host_changes(before, after, history, id)
+}
