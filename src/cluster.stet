@@ -1,5 +1,6 @@
 // All the hosts, and the network between them. Each method is one step, and the caller chooses
 // which comes next, so a packet can be delayed for any time and a host can go off at any moment.
+import ./copies
 import ./host { Duty, Host, Receipt, Report }
 import ./record { HostId, Run }
 import ./safety { Fact, History, Survivor }
@@ -16,18 +17,31 @@ pub type Cluster {
   history: ProofOnly<History>,
   survivor: ProofOnly<Survivor>,
 }
-  // An available host lacks no acknowledged post.
+  // Every available host holds every acknowledged post, word for word.
   claim every host in @hosts {
     if host.phase is :available {
-      every receipt in @receipts { receipt.position < safety.posts(host, receipt.host) }
+      every receipt in @receipts { holds(host, receipt) }
     }
   }
+
+  // An acknowledgment is never taken back.
+  claim every method { (old @receipts).is_prefix_of(@receipts) }
 
   // The rest are why that stays true.
   claim safety.is_safe(@hosts, @history)
   claim safety.is_survivor(@survivor, @hosts, @history.facts)
   claim every packet in @in_flight { is_genuine(packet, @hosts, @history.sent) }
   claim every receipt in @receipts { is_settled(receipt, @history.facts) }
+  claim every receipt in @receipts {
+    receipt.host < @hosts.size and holds(@hosts[receipt.host], receipt)
+  }
+  claim every host in @hosts { copies.has_true_copies(host, @hosts) }
+  claim every report in @history.sent { copies.carries_true_copies(report, @hosts) }
+
+spec fn holds(host: Host, receipt: Receipt) -> Bool {
+  posts = copies.posts_from(host, receipt.host)
+  receipt.position < posts.size and posts[receipt.position].text == receipt.text
+}
 
 spec fn is_genuine(packet: Packet, hosts: [Host], sent: [Report]) -> Bool {
   match packet.body {
@@ -79,6 +93,8 @@ fn Cluster.send_crash_notice(edit self, from: HostId, to: HostId) {
 }
 
 pub fn Cluster.post(edit self, id: HostId, text: Str) {
+  claim copies.posts_from(@hosts[id], id).last()?.text == text
+
   @hosts[id].take_post(text)
   proof safety.one_host_changes(old @hosts, @hosts, @history, id)
 }
@@ -107,6 +123,9 @@ pub fn Cluster.discard(edit self, index: Size) { _ = @in_flight.swap_remove(inde
 
 // Has a host do its next duty, if it has one, and returns what that was.
 pub fn Cluster.work(edit self, id: HostId) -> Duty? {
+  // Each acknowledgment leaves a receipt, and so is covered by the claims on the cluster.
+  claim @receipts.size == old @receipts.size + if result == :acknowledge { 1 } else { 0 }
+
   duty = try @hosts[id].next_duty()
   match duty {
     :join => @join(id)
