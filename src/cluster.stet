@@ -192,3 +192,23 @@ fn Cluster.send_report(edit self, from: HostId, to: HostId) {
   @history = proof_only(History { ..@history, sent: @history.sent + [report] })
   @in_flight.push(Packet { from, to, body: :report(report) })
 }
+
+// A returning host that has nothing left to do names at least one host to wait for.
+pub proof fn every_wait_names_a_host(cluster: Cluster, id: HostId) {
+  require id < cluster.hosts.size and cluster.hosts[id].phase is :returning
+  require cluster.hosts[id].next_duty() is none
+  claim if cluster.hosts[id].awaited() returns named { not named.is_empty() }
+
+  host = cluster.hosts[id]
+  prove safety.is_sound_host(host, cluster.hosts, cluster.history)
+  if safety.has_all_answers(host) {
+    // It would list the survivor, who would be either itself or someone who has confirmed its join.
+    safety.answers_bring_every_fact(cluster.hosts, cluster.history, id, cluster.history.facts.size)
+    prove safety.lists(host, cluster.survivor.host)
+    prove every x in 0..host.peers.size {
+      if safety.is_confirmed_by(host, x) { host.has_joined() }
+    }
+
+    prove false
+  }
+}
