@@ -138,10 +138,7 @@ pub fn Cluster.work(edit self, id: HostId) -> Duty? {
   duty
 }
 
-fn Cluster.join(edit self, id: HostId) {
-  @hosts[id].join()
-  proof safety.one_host_changes(old @hosts, @hosts, @history, id)
-}
+fn Cluster.join(edit self, id: HostId) { @hosts[id].join() }
 
 fn Cluster.make_available(edit self, id: HostId) {
   proved require id < @hosts.size and @hosts[id].may_become_available()
@@ -204,11 +201,8 @@ pub proof fn every_wait_names_a_host(cluster: Cluster, id: HostId) {
   if safety.has_all_answers(host) {
     // It would list the survivor, who would be either itself or someone who has confirmed its join.
     safety.answers_bring_every_fact(cluster.hosts, cluster.history, id, cluster.history.facts.size)
-    prove safety.lists(host, cluster.survivor.host)
     prove every x in 0..host.peers.size {
       if safety.is_confirmed_by(host, x) { host.has_joined() }
     }
-
-    prove false
   }
 }

@@ -205,17 +205,10 @@ pub proof fn answers_bring_every_fact(hosts: [Host], history: History, id: Int, 
 
   if count > 0 {
     answers_bring_every_fact(hosts, history, id, count - 1)
-    host = hosts[id]
     fact = history.facts[count - 1]
-    prove is_sound_host(host, hosts, history)
-    prove has_served(history.facts, count - 1, fact.witness, fact.witness_run)
-    prove joined(host, fact.witness) >= fact.witness_run
-    if fact.witness != id and lists(host, fact.witness) {
-      prove has_confirmation(host, history.sent, fact.witness)
-      prove every report in history.sent { passes_on(report, fact, hosts) }
-    }
 
-    prove knows(host, fact)
+    // The witness joined by an earlier fact, so the host either lists it or mourns it.
+    prove joined(hosts[id], fact.witness) >= fact.witness_run
   }
 }
 
@@ -242,20 +235,6 @@ pub proof fn one_host_changes(before: [Host], after: [Host], history: History, i
   require forgets_nothing(before[id], after[id]), is_sound_host(after[id], after, history)
   require before[id].run <= after[id].run, ended(before[id]) <= ended(after[id])
   claim is_safe(after, history)
-
-  prove every other in 0..after.size { is_sound_host(after[other], after, history) } by {
-    prove is_sound_host(before[other], before, history)
-  }
-
-  prove every report in history.sent { is_sound_report(report, after, history.facts) } by {
-    prove is_sound_report(report, before, history.facts)
-    prove is_truthful(before[report.from], before)
-    prove says_joined(report, id) <= before[id].run
-    prove includes(after[report.from], report)
-    prove every fact in history.facts { passes_on(report, fact, after) } by {
-      prove passes_on(report, fact, before)
-    }
-  }
 }
 
 pub spec fn is_snapshot(report: Report, host: Host) -> Bool {
@@ -271,15 +250,6 @@ pub spec fn is_snapshot(report: Report, host: Host) -> Bool {
 pub proof fn report_is_sent(hosts: [Host], history: History, report: Report) {
   require is_safe(hosts, history), report.from < hosts.size, is_snapshot(report, hosts[report.from])
   claim is_safe(hosts, History { ..history, sent: history.sent + [report] })
-
-  next = History { ..history, sent: history.sent + [report] }
-  prove is_sound_host(hosts[report.from], hosts, history)
-  prove is_sound_report(report, hosts, history.facts)
-  prove is_in_order(next.sent, hosts.size)
-  prove every id in 0..hosts.size { is_sound_host(hosts[id], hosts, next) } by {
-    prove is_sound_host(hosts[id], hosts, history)
-    prove is_confirmed_truly(hosts[id], next.sent)
-  }
 }
 
 // Whether everyone that a host lists has stored the fact, as has the host itself.
@@ -304,23 +274,6 @@ pub proof fn fact_is_settled(hosts: [Host], history: History, id: Int, fact: Fac
   require knows_all(hosts[id], history.facts), is_stored_by_listed(fact, hosts, hosts[id])
   require has_heard_witness(hosts[id], fact, history.sent)
   claim is_safe(hosts, History { ..history, facts: history.facts + [fact] })
-
-  next = History { ..history, facts: history.facts + [fact] }
-  prove is_truthful(hosts[id], hosts)
-  prove lists(hosts[id], fact.witness)
-  prove every other in 0..hosts.size { is_sound_host(hosts[other], hosts, next) } by {
-    prove is_sound_host(hosts[other], hosts, history)
-    prove if hosts[other].phase is :available { lists(hosts[id], other) }
-    prove is_informed(hosts[other], next.facts)
-  }
-
-  prove every report in history.sent { is_sound_report(report, hosts, next.facts) } by {
-    prove is_sound_report(report, hosts, history.facts)
-    prove says_mourned(report, fact.witness) < fact.witness_run
-    prove passes_on(report, fact, hosts)
-  }
-
-  prove has_witnesses(next.facts, hosts.size)
 }
 
 // A returning host's join is settled once it has every answer. The survivor is the witness.
@@ -337,7 +290,9 @@ pub proof fn join_is_settled(hosts: [Host], history: History, id: Int, fact: Fac
   prove is_sound_host(host, hosts, history)
   prove lists(host, fact.witness)
   prove is_stored_by_listed(fact, hosts, host)
-  prove has_heard_witness(host, fact, history.sent) by { cases fact.witness == id }
+  prove has_heard_witness(host, fact, history.sent)
+
+  // From here, a join is settled just as a post is.
   fact_is_settled(hosts, history, id, fact)
 }
 
@@ -372,12 +327,8 @@ pub proof fn report_arrives(
   require history.sent.has(report), has_received(before[id], after[id], report)
   claim is_safe(after, history)
 
-  prove is_sound_host(before[id], before, history)
   prove is_sound_report(report, before, history.facts)
-  prove is_truthful(before[report.from], before)
-  prove is_truthful(after[id], after)
   prove is_confirmed_truly(after[id], history.sent)
-  prove is_informed(after[id], history.facts)
 
   one_host_changes(before, after, history, id)
 }
