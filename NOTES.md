@@ -17,3 +17,20 @@
 3. Every wait names the hosts that could end it.
 4. The board keeps taking posts down to a single survivor.
 5. Once the hosts that could have failed last are all back, the board reopens without the others.
+
+## Other rules
+- The hosts that could have failed last have to be on together for the board to reopen. One that
+  answers and goes off again is waited for again.
+- A host that goes off after joining, but before it's available, counts as one that could have
+  failed last until an available host outlives it. A visit during an outage doesn't count.
+- A host that isn't available refuses both posts and reads.
+- A read shows all that the host holds, which may include posts that aren't yet acknowledged.
+- A post comes after all that its host held when it was written. Ties go by the order of the hosts.
+- A host acknowledges its posts in order, and never one that it took before it last went off.
+- A message is lost if its host is off when it arrives. One that a host sent before it went off
+  still arrives. A returning host is told of the crashes that it missed.
+- A held link stays held when either host restarts.
+- Switching on a host that's on, or off one that's off, is reported and changes nothing.
+- A random run doesn't always let messages arrive between actions, so only its seed repeats it, and
+  not a script of its lines. It ends by releasing any held link and switching every host on.
+- Disks are simulated, so nothing is kept from one run of the command to the next.
