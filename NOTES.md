@@ -20,9 +20,10 @@
 
 ## Other rules
 - The hosts that could have failed last have to be on together for the board to reopen. One that
-  answers and goes off again is waited for again.
+  goes off again before it has confirmed the others' return is waited for again.
 - A host that goes off after joining, but before it's available, counts as one that could have
-  failed last until an available host outlives it. A visit during an outage doesn't count.
+  failed last until an available host outlives it. A visit during an outage doesn't count, unless a
+  late message makes the visitor think that the board is open or that the last group is back.
 - A host that isn't available refuses both posts and reads.
 - A read shows all that the host holds, which may include posts that aren't yet acknowledged.
 - A post comes after all that its host held when it was written. Ties go by the order of the hosts.
