@@ -1,3 +1,6 @@
+import ./host { Host }
+import ./rough_runs { any_action, any_max_deliveries, host_names }
+
 const names: List<Text> = ["ann", "bo", "cy", "dee"]
 const ann = 0
 const bo = 1
@@ -42,6 +45,79 @@ test "a held link delays posts without piling up reports" {
       ann acknowledges "second", stored at ann and bo.
 
     """
+}
+
+test "a held link keeps its report for one host when another is sent one" {
+  link = Link { from: ann, to: cy }
+  var simulation = Simulation(names[..3], each(1..=20))
+  for action in [Action.off([bo]), :hold(link), :on([bo]), :release(link)] {
+    _ = simulation.play(action)
+  }
+
+  expect simulation.cluster.hosts.all(host => host.phase is :available)
+}
+
+test "two held links to one host each keep their report" {
+  links = [Link { from: bo, to: ann }, Link { from: cy, to: ann }]
+  var simulation = after([:hold(links[0]), :hold(links[1]), :post(ann, "hi"), :release(links[0])])
+  expect simulation.play(:release(links[1]))
+    == "  ann acknowledges \"hi\", stored at ann, bo, cy and dee.\n"
+}
+
+test "a held link stays held through restarts, and keeps what was sent before them" {
+  link = Link { from: ann, to: bo }
+  var simulation = after([:off([cy, dee]), :hold(link), :post(ann, "hi"), :off([ann, bo])])
+  for action in [Action.on([ann]), :off([ann]), :on([bo])] { _ = simulation.play(action) }
+  expect simulation.cluster.hosts[bo].record.post_count() == 0
+  expect simulation.play(:release(link)).starts_with("  bo copies 1 missing post from ann.\n")
+}
+
+// Runs the check on many simulations, each after a rough run, once all its links are released.
+fn after_held_links(check: fn(edit Simulation)) {
+  for seed in 0..600 {
+    var rng = random.new(seed), simulation = Simulation(host_names[..2 + seed % 4], seed)
+    for step in 0..rng.between(1, 40) {
+      _ = simulation.play(any_action(edit rng, simulation, step), any_max_deliveries(edit rng))
+    }
+
+    for link in simulation.held.keys() { _ = simulation.play(:release(link)) }
+    _ = simulation.play(:status)
+    expect simulation.cluster.in_flight.is_empty()
+    check(edit simulation)
+  }
+}
+
+fn is_up_to_date(host: Host, other: Host) -> Bool {
+  host.phase is :available
+    and host.unacknowledged_count() == 0
+    and host.record.board() == other.record.board()
+}
+
+test "once its links are released, an open board leaves nobody waiting" {
+  var open_count = 0
+  after_held_links((edit simulation) => {
+    hosts = simulation.cluster.hosts
+    available = hosts.first_where(host => host.phase is :available) else return
+    open_count += 1
+    for host in hosts { expect host.phase is :off or is_up_to_date(host, available) }
+  })
+
+  expect open_count > 200
+}
+
+test "once its links are released, switching on the hosts that a wait names ends it" {
+  var wait_count = 0
+  after_held_links((edit simulation) => {
+    waiting = simulation.cluster.hosts.find_where(host => host.phase is :returning) else return
+    wait_count += 1
+    while simulation.cluster.hosts[waiting].phase is :returning {
+      named = simulation.cluster.hosts[waiting].awaited()
+      expect not named.is_empty() and named.all(id => simulation.cluster.hosts[id].phase is :off)
+      _ = simulation.play(:on(named))
+    }
+  })
+
+  expect wait_count > 30
 }
 
 // A model of a board whose messages all arrive between one action and the next. It knows the truth,

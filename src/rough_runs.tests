@@ -1,0 +1,29 @@
+// Random runs for the tests. They're rougher than the random command's: several links are held at
+// once, several hosts switch together, and actions needn't make sense.
+import random
+import ./record { HostId }
+import ./simulation { Action, Link, Simulation }
+
+pub const host_names: List<Text> = ["ann", "bo", "cy", "dee", "eve"]
+
+// A post's text is its step, so no two are alike.
+pub fn any_action(edit rng: random.Rng, simulation: Simulation, step: Int) -> Action {
+  count = simulation.cluster.hosts.size
+  ids: List<HostId> = List.filled_by(rng.between(1, 3), _ => rng.below(count))
+  held = simulation.held.keys()
+  match rng.below(16) {
+    0..=3 => :on(ids)
+    4..=5 => :off(ids)
+    6..=8 => :post(ids[0], "{step}")
+    9..=11 if count > 1 => {
+      :hold(Link { from: ids[0], to: (ids[0] + 1 + rng.below(count - 1)) % count })
+    }
+    12..=13 if not held.is_empty() => :release(held[rng.below(held.size)])
+    14 => :read(ids[0])
+    else => :status
+  }
+}
+
+pub fn any_max_deliveries(edit rng: random.Rng) -> Size? {
+  if rng.chance(0.3) { rng.below(12) } else { none }
+}
