@@ -1,0 +1,273 @@
+// Plays rough runs to a reader, who has only the explanations to go by. Each sentence has to be
+// true when it's said, and after each action the reader has to know how things really stand.
+import random
+import ./host { Phase }
+import ./record { Record }
+import ./rough_runs { any_action, any_max_deliveries, host_names }
+import ./simulation { Action, Link, Simulation }
+
+// A line with its particulars taken out. `bo copies 2 missing posts from cy.` has the form
+// `H copies N missing post from H`. Punctuation and plurals are left to the tests of whole stories.
+data Sentence { form: Text, groups: List<List<HostId>>, number: Int }
+
+fn take_apart(line: Str) -> Sentence {
+  var form = List<Text>(), groups = List<List<HostId>>(), number = 0
+  for token in line.replace(" (off)", "").replace(" (on, but delayed)", "").words() {
+    word = token.trim_chars(punctuation)
+    if host_names.find(word) is some(id) {
+      if form.last_items(2).join(" ") == "H and" { _ = form.pop() }
+      if form.last() != "H" {
+        form.push("H")
+        groups.push([])
+      }
+
+      groups[groups.size - 1].push(id)
+    } else if word.to_int() is some(value) {
+      form.push("N")
+      number = value
+    } else {
+      form.push(if word is "posts" | "waits" | "records" { word.trim_suffix("s") } else { word })
+    }
+  }
+
+  Sentence { form: form.join(" "), groups, number }
+}
+
+const punctuation = ascii_set(",.:\"[]")
+
+// What the reader has been told of one host.
+data Belief {
+  phase: Phase = :available,
+  post_count: Int = 0,  // Only kept up while the host is returning.
+  running: List<HostId>,
+  awaited: List<HostId> = [],
+  awaited_off: List<HostId> = [],
+}
+
+type Reader {
+  beliefs: List<Belief>,
+  is_open: Bool = true,
+  acknowledged: List<(HostId, Text)> = [],
+  last_down: List<HostId> = [],  // The available hosts that the latest `off` took down.
+  forms_read: Set<Text> = Set(),
+}
+
+fn Reader.new(host_count: Size) -> Reader {
+  Reader {
+    beliefs: List.filled(host_count, Belief { running: List.filled_by(host_count, id => id) }),
+  }
+}
+
+fn Reader.knows_an_available_host(self) -> Bool { @beliefs.any(each => each.phase is :available) }
+
+fn texts(record: Record) -> List<Text> {
+  record.entries.flat_map(entry => entry.posts.map(post => post.text))
+}
+
+fn listed(host: Host) -> List<HostId> {
+  var hosts = List<HostId>()
+  for id, entry in host.record.entries {
+    if entry.joined > entry.mourned { hosts.push(id) }
+  }
+
+  hosts
+}
+
+// `before` has the hosts as they were before the action, and `after` is how it ended.
+fn Reader.read_line(edit self, line: Str, before: [Host], after: Simulation) {
+  Sentence { form, groups, number } = take_apart(line)
+  @forms_read.add(form)
+  hosts = after.cluster.hosts
+  subjects = groups.first() else []
+  id = subjects.first() else 0
+  phase = @beliefs[id].phase
+  match form {
+    "H goes off" | "H goes off leaving N post unacknowledged" => {
+      expect phase is not :off and number == before[id].unacknowledged_count()
+      @beliefs[id] = Belief { phase: :off, running: [] }
+    }
+    "No host is available so the board is closed" => {
+      expect @is_open and not @knows_an_available_host()
+      @is_open = false
+      @last_down = before.filter(host => host.phase is :available).map(host => host.id)
+    }
+    "H is back with N post Its record lists H" => {
+      expect phase is :off and number == texts(before[id].record).size
+      expect groups[1] == listed(before[id])
+      @beliefs[id] = Belief { phase: :returning, post_count: number, running: [] }
+    }
+    "H copies N missing post from H" => {
+      expect phase is :returning and number > 0 and groups[1] != [id]
+      expect not after.held.has(Link { from: groups[1][0], to: id })
+      expect texts(hosts[groups[1][0]].record).size >= number
+      @beliefs[id].post_count += number
+    }
+    "H reopens the board with N post" | "H is available again with N post" => {
+      expect phase is :returning and number == @beliefs[id].post_count
+      expect form.contains("reopens") == not @is_open
+      @beliefs[id] = Belief { phase: :available, running: [] }
+      @is_open = true
+    }
+    "Only H could have failed last" => expect subjects.size == 1 and subjects == @last_down
+    "Only H could have failed last and their copies are now combined" => {
+      expect subjects.size > 1 and @last_down.all(last => subjects.has(last))
+    }
+    "The record show that H went down earlier" => {
+      expect not @last_down.any(last => subjects.has(last))
+    }
+    "H acknowledges N stored at H" => {
+      expect phase is :available and groups[1].has(id)
+      for holder in groups[1] { expect texts(hosts[holder].record).has("{number}") }
+      @acknowledged.push((id, "{number}"))
+    }
+    "H record who is running H" => for subject in subjects {
+      expect hosts[subject].phase is :available
+      @beliefs[subject].running = groups[1]
+    }
+    "H wait for H which might hold newer post" => @read_wait(line, groups, :returning)
+    "H wait for H to store a post or to be reported down" => @read_wait(line, groups, :available)
+    "H is already on" => expect phase is not :off
+    "H is already off" | "Refused H is off" => expect phase is :off
+    "Refused H isn't available yet" => expect phase is :returning
+    "The board is open and has acknowledged N post"
+        | "The board is closed and has acknowledged N post" => {
+      expect form.contains("open") == @is_open and number == @acknowledged.size
+    }
+    "N H N" => expect hosts[id].record.entries[id].posts.any(post => post.text == "{number}")
+    "There are no post" => {}
+    else => {
+      expect form == "H {phase} N post record lists H"
+      expect number == texts(hosts[id].record).size and groups[1] == listed(hosts[id])
+    }
+  }
+}
+
+fn Reader.read_wait(edit self, line: Str, groups: [List<HostId>], phase: Phase) {
+  for id in groups[0] {
+    expect @beliefs[id].phase == phase
+    @beliefs[id].awaited = groups[1]
+    @beliefs[id].awaited_off = groups[1].filter(other => line.contains("{host_names[other]} (off)"))
+  }
+}
+
+fn Reader.expect_to_know(edit self, cluster: Cluster) {
+  expect @is_open == cluster.hosts.any(host => host.phase is :available)
+  expect @acknowledged == cluster.receipts.map(receipt => (receipt.host, receipt.text))
+  for id, host in cluster.hosts {
+    edit belief = @beliefs[id]
+    expect belief.phase == host.phase
+    if host.phase is :returning { expect belief.post_count == texts(host.record).size }
+    if host.phase is :available { expect belief.running == listed(host) }
+
+    if host.phase is :returning or (host.phase is :available and host.unacknowledged_count() > 0) {
+      expect not belief.awaited.is_empty() and belief.awaited == host.awaited()
+      expect belief.awaited_off
+        == belief.awaited.filter(other => cluster.hosts[other].phase is :off)
+    } else {
+      belief.awaited = []
+    }
+  }
+}
+
+// What has to be said, whether or not the reader could have worked it out.
+fn expect_full_answer(action: Action, story: Str, before: [Host]) {
+  sentences = story.lines().map(line => take_apart(line))
+  match action {
+    :read(id) | :post(id, _) if before[id].phase is not :available => {
+      expect story.starts_with("  Refused: {host_names[id]} ")
+    }
+    :read(id) => {
+      shown = sentences.filter(each => each.form == "N H N").map(each => "{each.number}")
+      expect shown.sorted() == texts(before[id].record).sorted()
+      expect story.contains("There are no posts") == shown.is_empty()
+    }
+    :on(ids) => expect story.count(" is back ") + story.count(" is already on") == ids.size
+    :off(ids) => expect story.count(" goes off") + story.count(" is already off") == ids.size
+    :status => {
+      expect story.count("  The board is ") == 1
+      for id in 0..before.size { expect story.count("  {host_names[id]}: ") == 1 }
+    }
+    :post(_, _) | :hold(_) | :release(_) => {}
+  }
+
+  // A restart is explained by putting each host either among the last or before them.
+  if sentences.find_where(each => each.form.contains("reopens")) is some(at) {
+    reasons = sentences[at + 1..].filter(
+      each => each.form.contains("failed last") or each.form.contains("earlier")
+    )
+    expect reasons.flat_map(each => each.groups[0]).sorted() == before.map(host => host.id)
+  }
+}
+
+test "every explanation is true, and together they tell how things stand" {
+  var forms_read = Set<Text>()
+  for seed in 0..400 {
+    count = 1 + seed % 5
+    var rng = random.new(seed), simulation = Simulation(host_names[..count], seed)
+    var reader = Reader(count)
+    for step in 0..80 {
+      action = any_action(edit rng, simulation, step)
+      before = simulation.cluster.hosts
+      story = simulation.play(action, any_max_deliveries(edit rng))
+
+      // These actions explain every wait, even one that hasn't changed.
+      if action is :on(_) | :off(_) | :status {
+        for edit belief in reader.beliefs { belief.awaited = [] }
+      }
+
+      for line in story.lines() { reader.read_line(line, before, simulation) }
+      reader.expect_to_know(simulation.cluster)
+      expect_full_answer(action, story, before)
+    }
+
+    forms_read.add_all(reader.forms_read)
+  }
+
+  // The runs led to every form of sentence, and to a line of the status for each phase.
+  expect forms_read.size == 25
+}
+
+fn story_of(actions: [Action]) -> Text {
+  var simulation = Simulation(host_names[..3], 1)
+  actions.map(action => simulation.play(action)).join("")
+}
+
+test "an outage is told in full, with its unacknowledged post" {
+  link = Link { from: 0, to: 1 }
+  expect story_of([:off([2]), :hold(link), :post(0, "hi"), :status, :off([0, 1, 2]), :status])
+    == """
+        cy goes off.
+        ann and bo record who is running: ann and bo.
+        ann waits for bo (on, but delayed) to store a post, or to be reported down.
+        The board is open, and has acknowledged 0 posts.
+        ann: available, 1 post, record lists ann and bo.
+        bo: available, 0 posts, record lists ann and bo.
+        cy: off, 0 posts, record lists ann, bo and cy.
+        ann waits for bo (on, but delayed) to store a post, or to be reported down.
+        ann goes off, leaving 1 post unacknowledged.
+        bo goes off.
+        cy is already off.
+        No host is available, so the board is closed.
+        The board is closed, and has acknowledged 0 posts.
+        ann: off, 1 post, record lists ann and bo.
+        bo: off, 0 posts, record lists ann and bo.
+        cy: off, 0 posts, record lists ann, bo and cy.
+
+      """
+}
+
+test "a host that comes back to an open board doesn't reopen it, even while a link is held" {
+  var simulation = Simulation(host_names[..3], 1)
+  for action in [Action.off([1, 2]), :post(0, "hi"), :hold(Link { from: 2, to: 0 })] {
+    _ = simulation.play(action)
+  }
+
+  expect simulation.play(:on([1, 0])) == """
+      bo is back with 0 posts. Its record lists ann, bo and cy.
+      ann is already on.
+      bo copies 1 missing post from ann.
+      bo is available again, with 1 post.
+      ann and bo record who is running: ann and bo.
+
+    """
+}
