@@ -66,7 +66,15 @@ pub fn Cluster.new(host_count: Size) -> Cluster {
   }
 }
 
-pub fn Cluster.is_open(self) -> Bool { @hosts.any(host => host.phase is :available) }
+pub spec fn has_available_host(hosts: [Host]) -> Bool {
+  any host in hosts { host.phase is :available }
+}
+
+pub fn Cluster.is_open(self) -> Bool {
+  claim result == has_available_host(@hosts)
+
+  @hosts.any(host => host.phase is :available)
+}
 
 fn latest_ended_run(host: Host) -> Run {
   if host.phase is :off { host.run } else { host.run - 1 }
@@ -125,6 +133,21 @@ pub fn Cluster.discard(edit self, index: Size) { _ = @in_flight.swap_remove(inde
 pub fn Cluster.work(edit self, id: HostId) -> Duty? {
   // Each acknowledgment leaves a receipt, and so is covered by the claims on the cluster.
   claim @receipts.size == old @receipts.size + if result == :acknowledge { 1 } else { 0 }
+
+  // A post is acknowledged only once it's stored by every host that the record lists.
+  claim if result == :acknowledge {
+    @receipts.last() is some(receipt) and receipt.host == id and every other, host in @hosts {
+      if safety.lists(@hosts[id], other) { holds(host, receipt) }
+    }
+  }
+
+  // No other host changes, and this one's phase changes only if it becomes available.
+  claim safety.differ_only_at(old @hosts, @hosts, id)
+  claim if result == :become_available {
+    (old @hosts)[id].phase is :returning and @hosts[id].phase is :available
+  } else {
+    @hosts[id].phase == (old @hosts)[id].phase
+  }
 
   duty = try @hosts[id].next_duty()
   match duty {

@@ -1,7 +1,7 @@
 // Puts what the hosts do into words. It sees the whole cluster, which no host does, but the reasons
 // that it gives come from each host's own record.
 import printf
-import ./cluster { Cluster }
+import ./cluster { Cluster, has_available_host }
 import ./host { Host }
 import ./record { HostId }
 
@@ -12,6 +12,9 @@ pub type Narrator {
   // What was last said of each host, so that it isn't repeated until it changes.
   told_records: List<Text?>,
   told_waits: List<Text?>,
+
+  // Whether the board is open, as far as the user has been told.
+  pub readonly told_open: ProofOnly<Bool> = proof_only(true),
 }
 
 pub fn Narrator.new(names: [Text], cluster: Cluster) -> Narrator {
@@ -40,7 +43,12 @@ pub fn Narrator.went_off(edit self, host: Host) {
   @say("{@names[host.id]} goes off{loose_end}.")
 }
 
-pub fn Narrator.closed(edit self) { @say("No host is available, so the board is closed.") }
+pub fn Narrator.closed(edit self) {
+  proved require @told_open
+
+  @say("No host is available, so the board is closed.")
+  @told_open = proof_only(false)
+}
 
 pub fn Narrator.came_back(edit self, host: Host) {
   held = posts(host.record.post_count())
@@ -53,6 +61,9 @@ pub fn Narrator.copied(edit self, to: HostId, from: HostId, count: Size) {
 }
 
 pub fn Narrator.reopened(edit self, host: Host) {
+  proved require not @told_open and host.phase is :available
+
+  @told_open = proof_only(true)
   group = host.record.listed()
   combined = if group.size > 1 { ", and their copies are now combined" } else { "" }
   @say("{@names[host.id]} reopens the board with {posts(host.record.post_count())}.")
@@ -65,6 +76,8 @@ pub fn Narrator.reopened(edit self, host: Host) {
 }
 
 pub fn Narrator.rejoined(edit self, host: Host) {
+  proved require @told_open and host.phase is :available
+
   @say("{@names[host.id]} is available again, with {posts(host.record.post_count())}.")
 }
 
@@ -73,6 +86,8 @@ pub fn Narrator.acknowledged(edit self, host: Host, text: Str) {
 }
 
 pub fn Narrator.refused(edit self, host: Host) {
+  proved require host.phase is not :available
+
   state = if host.phase is :off { "is off" } else { "isn't available yet" }
   @say("Refused: {@names[host.id]} {state}.")
 }
@@ -82,12 +97,23 @@ pub fn Narrator.already(edit self, id: HostId, state: Str) {
 }
 
 pub fn Narrator.show_board(edit self, host: Host) {
+  proved require host.phase is :available
+
   board = host.record.board()
   if board.is_empty() { @say("There are no posts.") }
   for index, (origin, post) in board { @say("{index + 1}. [{@names[origin]}] {post.text}") }
 }
 
 pub fn Narrator.show_status(edit self, cluster: Cluster) {
+  // It begins by saying that the board is open if a host is available, and that it's closed if not.
+  claim Narrator.say called
+  claim before Narrator.say(_, line) {
+    Narrator.say called
+      or line.starts_with(
+        if has_available_host(cluster.hosts) { "The board is open" } else { "The board is closed" }
+      )
+  }
+
   state = if cluster.is_open() { "open" } else { "closed" }
   @say("The board is {state}, and has acknowledged {posts(cluster.receipts.size)}.")
   for host in cluster.hosts {

@@ -1,7 +1,7 @@
 // Drives a cluster through a series of actions, and delivers its packets in an order that a seed
 // decides.
 import random
-import ./cluster { Cluster, Packet }
+import ./cluster { Cluster, Packet, has_available_host }
 import ./narrator { Narrator }
 import ./record { HostId }
 
@@ -23,6 +23,8 @@ pub type Simulation {
   rng: random.Rng,
   narrator: Narrator,
 }
+  // The user is told each time that the board closes or reopens, and at no other time.
+  claim @narrator.told_open == has_available_host(@cluster.hosts)
 
 pub fn Simulation.new(names: [Text], seed: Int) -> Simulation {
   cluster = Cluster(names.size)
@@ -114,6 +116,10 @@ fn Simulation.deliver(edit self, index: Size) {
 fn Simulation.finish_work(edit self, id: HostId) {
   was_open = @cluster.is_open()
   while @cluster.work(id) is some(duty) {
+    invariant @narrator.told_open == has_available_host(@cluster.hosts)
+    invariant was_open == @narrator.told_open
+      or (id < @cluster.hosts.size and @cluster.hosts[id].phase is :available)
+
     match duty {
       :become_available if was_open => @narrator.rejoined(@cluster.hosts[id])
       :become_available => @narrator.reopened(@cluster.hosts[id])
