@@ -213,6 +213,15 @@ fn Cluster.send_report(edit self, from: HostId, to: HostId) {
   @in_flight.push(Packet { from, to, body: :report(report) })
 }
 
+// The board that an available host shows has every acknowledged post, under the host that took it.
+pub proof fn every_receipt_can_be_read(cluster: Cluster, id: HostId, receipt: Receipt) {
+  require id < cluster.hosts.size and cluster.hosts[id].phase is :available
+  require cluster.receipts.has(receipt)
+  claim if cluster.hosts[id].record.board() returns board {
+    any (origin, post) in board { origin == receipt.host and post.text == receipt.text }
+  }
+}
+
 // A returning host that has nothing left to do names at least one host to wait for.
 pub proof fn every_wait_names_a_host(cluster: Cluster, id: HostId) {
   require id < cluster.hosts.size and cluster.hosts[id].phase is :returning

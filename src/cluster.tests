@@ -91,6 +91,27 @@ test "while one host is available, every host that's on becomes so, and posts ar
   })
 }
 
+test "a returning host copies even the unacknowledged posts of those that it lists" {
+  var return_count = 0
+  after_turmoil((edit cluster, edit rng) => {
+    id = cluster.hosts.find_where(host => host.phase is :off) else return
+    cluster.switch_on(id)
+    before = cluster.hosts
+    for _ in 0..500 {
+      if cluster.hosts[id].phase is :returning { cluster.take_random_step(edit rng, 100) }
+    }
+
+    if cluster.hosts[id].phase is not :available { return }
+    return_count += 1
+    record = cluster.hosts[id].record
+    for other in record.listed() {
+      expect before[other].record.board().all(post => record.board().has(post))
+    }
+  })
+
+  expect return_count > 50
+}
+
 test "a host with nothing left to do is waiting exactly when it names someone" {
   after_turmoil((edit cluster, edit rng) => {
     id = rng.below(cluster.hosts.size)

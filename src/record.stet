@@ -131,6 +131,14 @@ pub fn Record.combine(edit self, updates: [Update]) {
 // Each post, with the host where it was written. Hosts with the same posts show the same order, and
 // a post comes after all that its host held when it was written.
 pub fn Record.board(self) -> List<(HostId, Post)> {
+  // It has every post that the record holds, and no others.
+  claim every host, entry in @entries {
+    every post in entry.posts { result.has((host, post)) }
+  }
+
+  claim every (host, post) in result { host < @entries.size and @entries[host].posts.has(post) }
+  claim result.size == @entries.sum(entry => entry.posts.size)
+
   var board = List<(HostId, Post)>()
   for host, entry in @entries {
     for post in entry.posts { board.push((host, post)) }

@@ -120,6 +120,28 @@ test "once its links are released, switching on the hosts that a wait names ends
   expect wait_count > 30
 }
 
+fn board_texts(host: Host) -> List<Text> { host.record.board().map(((_, post)) => post.text) }
+
+test "a post is shown after all that its host held when it was written" (seed: Int) {
+  var rng = random.new(seed), simulation = Simulation(names, seed)
+  var held_when_written = Map<Text, List<Text>>()
+  for step in 0..100 {
+    action = any_action(edit rng, simulation, step)
+    if action is :post(id, text) {
+      held_when_written[text] = board_texts(simulation.cluster.hosts[id])
+    }
+
+    _ = simulation.play(action, any_max_deliveries(edit rng))
+
+    for host in simulation.cluster.hosts {
+      shown = board_texts(host)
+      for at, text in shown {
+        expect held_when_written[text].all(each => shown[..at].has(each))
+      }
+    }
+  }
+}
+
 // A model of a board whose messages all arrive between one action and the next. It knows the truth,
 // and keeps no records: whoever went down last has to come back.
 type Model { on: Set<HostId>, last_group: Set<HostId>, texts: List<Text> = [] }
