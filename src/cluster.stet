@@ -2,6 +2,7 @@
 // which comes next, so a packet can be delayed for any time and a host can go off at any moment.
 import ./copies
 import ./host { Duty, Host, Receipt, Report }
+import ./progress { gets_notice, notices_flow }
 import ./record { HostId, Run }
 import ./safety { Fact, History, Survivor }
 
@@ -26,6 +27,11 @@ pub type Cluster {
 
   // An acknowledgment is never taken back.
   claim every method { (old @receipts).is_prefix_of(@receipts) }
+
+  // Every host that's on is told of every crash, unless `discard` drops the notice.
+  claim every method except [discard] {
+    if notices_flow(old @hosts, old @in_flight) { notices_flow(@hosts, @in_flight) }
+  }
 
   // The rest are why that stays true.
   claim safety.is_safe(@hosts, @history)
@@ -56,6 +62,7 @@ spec fn is_settled(receipt: Receipt, facts: [Fact]) -> Bool {
 
 pub fn Cluster.new(host_count: Size) -> Cluster {
   require host_count > 0
+  claim notices_flow(result.hosts, result.in_flight)
 
   Cluster {
     hosts: List.filled_by(host_count, id => Host(id, host_count)),
@@ -83,14 +90,26 @@ fn latest_ended_run(host: Host) -> Run {
 pub fn Cluster.switch_off(edit self, id: HostId) {
   @hosts[id].switch_off()
   proof safety.one_host_changes(old @hosts, @hosts, @history, id)
-  for other in 0..@hosts.size { @send_crash_notice(id, other) }
+  spec hosts = @hosts
+  for other in 0..@hosts.size {
+    invariant @hosts == hosts and (old @in_flight).is_prefix_of(@in_flight)
+    invariant every to in 0..other { gets_notice(@hosts[id], @hosts[to], @in_flight) }
+
+    @send_crash_notice(id, other)
+  }
 }
 
 // The host is told of the crashes that it missed, with the usual delays.
 pub fn Cluster.switch_on(edit self, id: HostId) {
   @hosts[id].switch_on()
   proof safety.one_host_changes(old @hosts, @hosts, @history, id)
-  for other in 0..@hosts.size { @send_crash_notice(other, id) }
+  spec hosts = @hosts
+  for other in 0..@hosts.size {
+    invariant @hosts == hosts and (old @in_flight).is_prefix_of(@in_flight)
+    invariant every from in 0..other { gets_notice(@hosts[from], @hosts[id], @in_flight) }
+
+    @send_crash_notice(other, id)
+  }
 }
 
 fn Cluster.send_crash_notice(edit self, from: HostId, to: HostId) {
@@ -127,7 +146,13 @@ fn Cluster.deliver_report(edit self, id: HostId, report: Report) {
   proof safety.report_arrives(old @hosts, @hosts, @history, id, report)
 }
 
-pub fn Cluster.discard(edit self, index: Size) { _ = @in_flight.swap_remove(index) }
+pub fn Cluster.discard(edit self, index: Size) {
+  claim if notices_flow(old @hosts, old @in_flight) and (old @in_flight)[index].body is :report(_) {
+    notices_flow(@hosts, @in_flight)
+  }
+
+  _ = @in_flight.swap_remove(index)
+}
 
 // Has a host do its next duty, if it has one, and returns what that was.
 pub fn Cluster.work(edit self, id: HostId) -> Duty? {

@@ -3,6 +3,7 @@
 import random
 import ./cluster { Cluster, Packet, has_available_host }
 import ./narrator { Narrator }
+import ./progress
 import ./record { HostId }
 
 // One direction between two hosts. It also carries the notice that `from` has crashed.
@@ -25,6 +26,9 @@ pub type Simulation {
 }
   // The user is told each time that the board closes or reopens, and at no other time.
   claim @narrator.told_open == has_available_host(@cluster.hosts)
+
+  // No crash notice that's needed is lost, even on a held link.
+  claim progress.notices_flow(@cluster.hosts, @cluster.in_flight)
 
 pub fn Simulation.new(names: [Text], seed: Int) -> Simulation {
   cluster = Cluster(names.size)
