@@ -2,7 +2,7 @@
 // which comes next, so a packet can be delayed for any time and a host can go off at any moment.
 import ./copies
 import ./host { Duty, Host, Receipt, Report }
-import ./progress { gets_notice, notices_flow }
+import ./progress { gets_notice, notices_flow, reports_flow }
 import ./record { HostId, Run }
 import ./safety { Fact, History, Survivor }
 
@@ -33,6 +33,11 @@ pub type Cluster {
     if notices_flow(old @hosts, old @in_flight) { notices_flow(@hosts, @in_flight) }
   }
 
+  // In the same way, each is sent all that it needs to know of the others that are on.
+  claim every method except [discard] {
+    if reports_flow(old @hosts, old @in_flight) { reports_flow(@hosts, @in_flight) }
+  }
+
   // The rest are why that stays true.
   claim safety.is_safe(@hosts, @history)
   claim safety.is_survivor(@survivor, @hosts, @history.facts)
@@ -51,7 +56,12 @@ spec fn holds(host: Host, receipt: Receipt) -> Bool {
 
 spec fn is_genuine(packet: Packet, hosts: [Host], sent: [Report]) -> Bool {
   match packet.body {
-    :report(report) => sent.has(report)
+    :report(report) => {
+      sent.has(report)
+        and report.from == packet.from
+        and packet.from < hosts.size
+        and report.run <= hosts[packet.from].run
+    }
     :crash_notice(run) => packet.from < hosts.size and run <= safety.ended(hosts[packet.from])
   }
 }
@@ -63,6 +73,7 @@ spec fn is_settled(receipt: Receipt, facts: [Fact]) -> Bool {
 pub fn Cluster.new(host_count: Size) -> Cluster {
   require host_count > 0
   claim notices_flow(result.hosts, result.in_flight)
+  claim reports_flow(result.hosts, result.in_flight)
 
   Cluster {
     hosts: List.filled_by(host_count, id => Host(id, host_count)),
@@ -131,24 +142,46 @@ pub fn Cluster.deliver(edit self, index: Size) {
   packet = @in_flight.swap_remove(index)
   if @hosts[packet.to].phase is :off { return }
   match packet.body {
-    :report(report) => @deliver_report(packet.to, report)
+    :report(report) => {
+      @deliver_report(packet.to, report)
+      proof progress.report_arrives(old @hosts, @hosts, @history, old @in_flight, packet.to, report)
+      proof progress.report_is_spent(
+        @hosts,
+        old @in_flight,
+        @in_flight,
+        packet,
+        (old @hosts)[packet.to],
+        report,
+      )
+    }
     :crash_notice(run) => {
       @hosts[packet.to].receive_crash_notice(packet.from, run)
       proof safety.one_host_changes(old @hosts, @hosts, @history, packet.to)
+      proof progress.notice_arrives(old @hosts, @hosts, old @in_flight, @in_flight, packet.to)
     }
   }
 }
 
 fn Cluster.deliver_report(edit self, id: HostId, report: Report) {
   proved require @history.sent.has(report)
+  proved require report.from < @hosts.size and report.run <= @hosts[report.from].run
+  claim safety.differ_only_at(old @hosts, @hosts, id) and @in_flight == old @in_flight
+  claim safety.has_received((old @hosts)[id], @hosts[id], report)
+  claim progress.has_learned((old @hosts)[id], @hosts[id], report)
 
   @hosts[id].receive_report(report)
   proof safety.report_arrives(old @hosts, @hosts, @history, id, report)
+  proof progress.report_arrives(old @hosts, @hosts, @history, @in_flight, id, report)
 }
 
 pub fn Cluster.discard(edit self, index: Size) {
   claim if notices_flow(old @hosts, old @in_flight) and (old @in_flight)[index].body is :report(_) {
     notices_flow(@hosts, @in_flight)
+  }
+
+  claim if reports_flow(old @hosts, old @in_flight)
+      and progress.is_replaced(old @in_flight, index, @hosts) {
+    reports_flow(@hosts, @in_flight)
   }
 
   _ = @in_flight.swap_remove(index)
@@ -172,6 +205,10 @@ pub fn Cluster.work(edit self, id: HostId) -> Duty? {
     (old @hosts)[id].phase is :returning and @hosts[id].phase is :available
   } else {
     @hosts[id].phase == (old @hosts)[id].phase
+  }
+
+  claim if result is some(:report_to(_)) and reports_flow(old @hosts, old @in_flight) {
+    @in_flight.last() is some(packet) and progress.is_latest(packet, @hosts)
   }
 
   duty = try @hosts[id].next_duty()
@@ -232,10 +269,20 @@ fn Cluster.acknowledge(edit self, id: HostId) {
 
 fn Cluster.send_report(edit self, from: HostId, to: HostId) {
   report = @hosts[from].report_to(to)
+  prove if reports_flow(old @hosts, old @in_flight) {
+    progress.is_modest((old @hosts)[from], (old @hosts)[to])
+  }
+
+  prove if reports_flow(old @hosts, old @in_flight) {
+    progress.is_latest(Packet { from, to, body: :report(report) }, @hosts)
+  }
+
   proof safety.one_host_changes(old @hosts, @hosts, @history, from)
   proof safety.report_is_sent(@hosts, @history, report)
   @history = proof_only(History { ..@history, sent: @history.sent + [report] })
-  @in_flight.push(Packet { from, to, body: :report(report) })
+  packet = Packet { from, to, body: :report(report) }
+  proof progress.report_is_sent(old @hosts, @hosts, @in_flight, packet)
+  @in_flight.push(packet)
 }
 
 // The board that an available host shows has every acknowledged post, under the host that took it.

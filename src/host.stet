@@ -5,6 +5,7 @@
 // that the record lists has stored it. In the same way, a returning host becomes available once
 // every listed host has stored that it joined. That one rule covers both rejoining an open board
 // and reopening a closed one, since the host that went down last is always among those listed.
+import ./progress
 import ./record { HostId, Record, Run, Update }
 
 pub type Phase = off | returning | available
@@ -39,6 +40,8 @@ pub type Host {
   pub readonly peers: List<Peer>,          // By id. Its own is never used.
   pub readonly next_to_acknowledge: Size,  // A position among the posts that were written here.
 }
+  claim @peers.size == @record.entries.size
+  claim every peer in @peers { peer.posts_held.size == @peers.size }
 
 // A host of a new board, on which everyone starts out available.
 pub fn Host.new(id: HostId, host_count: Size) -> Host {
@@ -80,6 +83,13 @@ pub fn Host.receive_crash_notice(edit self, crashed: HostId, run: Run) {
 }
 
 pub fn Host.receive_report(edit self, report: Report) {
+  claim if report.updates.size == @peers.size { progress.has_learned(old self, self, report) }
+  claim @record.entries.size == old @record.entries.size
+  claim @record == old @record or every host, entry in @record.entries {
+    host < report.updates.size
+      and entry.is_combination((old @record.entries)[host], report.updates[host])
+  }
+
   @note_sender(report)
 
   // A first report leaves out the posts, as its sender can't yet know which are needed.
@@ -87,6 +97,9 @@ pub fn Host.receive_report(edit self, report: Report) {
 }
 
 fn Host.note_sender(edit self, report: Report) {
+  claim report.from < @peers.size and @peers.size == old @peers.size
+  claim every other, peer in @peers { other == report.from or peer == (old @peers)[other] }
+
   edit peer = @peers[report.from]
   if report.run > peer.heard_run {
     peer.heard_run = report.run
@@ -106,6 +119,10 @@ fn raise_counts(edit counts: [Size], updates: [Update]) {
 }
 
 fn Host.combine(edit self, report: Report) {
+  claim if not progress.has_record_of(old self, self) {
+    every peer in @peers { peer.is_owed_report or peer.heard_run <= peer.ended_run }
+  }
+
   if @record.is_behind(report.updates) { @owe_reports() }
   @record.combine(report.updates)
 
@@ -120,6 +137,10 @@ fn Host.owe_reports(edit self) {
   claim @peers.size == old @peers.size
   claim every other, peer in @peers {
     peer == Peer { ..(old @peers)[other], is_owed_report: peer.is_owed_report }
+  }
+
+  claim every other, peer in @peers {
+    peer.is_owed_report == ((old @peers)[other].is_owed_report or peer.heard_run > peer.ended_run)
   }
 
   for edit peer in @peers {
@@ -217,6 +238,13 @@ pub fn Host.acknowledge(edit self) -> Receipt {
 }
 
 pub fn Host.report_to(edit self, other: HostId) -> Report {
+  claim result.run == @run and result.is_available == (@phase is :available)
+  claim if @peers[other].heard_run > 0 {
+    every host, update in result.updates {
+      host < @peers[other].posts_held.size and update.skipped <= @peers[other].posts_held[host]
+    }
+  }
+
   @peers[other].is_owed_report = false
   updates = if @peers[other].heard_run > 0 {
     @record.updates(@peers[other].posts_held)

@@ -48,7 +48,7 @@ pub spec fn Entry.is_combination(self, before: Entry, update: Update) -> Bool {
 }
 
 fn Entry.update(self, already_held: Size) -> Update {
-  claim result.describes(self)
+  claim result.describes(self) and result.skipped <= already_held
 
   skipped = min(already_held, @posts.size)
   Update { joined: @joined, mourned: @mourned, skipped, posts: @posts[skipped..] }
@@ -105,6 +105,9 @@ pub fn Record.add_post(edit self, host: HostId, text: Str) {
 pub fn Record.updates(self, already_held: [Size]) -> List<Update> {
   claim result.size == @entries.size
   claim every host in 0..@entries.size { result[host].describes(@entries[host]) }
+  claim every host in 0..@entries.size {
+    host < already_held.size and result[host].skipped <= already_held[host]
+  }
 
   List.filled_by(@entries.size, host => @entries[host].update(already_held[host]))
 }
@@ -116,6 +119,13 @@ pub fn Record.can_combine(self, updates: [Update]) -> Bool {
 }
 
 pub fn Record.is_behind(self, updates: [Update]) -> Bool {
+  claim result or every host, entry in @entries {
+    host < updates.size
+      and updates[host].joined <= entry.joined
+      and updates[host].mourned <= entry.mourned
+      and updates[host].skipped + updates[host].posts.size <= entry.posts.size
+  }
+
   any host in 0..@entries.size { @entries[host].is_behind(updates[host]) }
 }
 

@@ -27,8 +27,9 @@ pub type Simulation {
   // The user is told each time that the board closes or reopens, and at no other time.
   claim @narrator.told_open == has_available_host(@cluster.hosts)
 
-  // No crash notice that's needed is lost, even on a held link.
+  // No crash notice or report that's needed is lost, even on a held link.
   claim progress.notices_flow(@cluster.hosts, @cluster.in_flight)
+  claim progress.reports_flow(@cluster.hosts, @cluster.in_flight)
 
 pub fn Simulation.new(names: [Text], seed: Int) -> Simulation {
   cluster = Cluster(names.size)
@@ -140,6 +141,9 @@ fn Simulation.finish_work(edit self, id: HostId) {
 // The report that was just sent says all that its run's last one on that link did. Each repeats the
 // posts that aren't yet confirmed, so keeping them all on a held link would fill the memory.
 fn Simulation.discard_superseded_report(edit self) {
+  proved require @cluster.in_flight.last() is some(sent)
+    and progress.is_latest(sent, @cluster.hosts)
+
   newest = @cluster.in_flight.last() else panic("a report was just sent")
   if not @is_held(newest) { return }
   earlier = @cluster.in_flight[..@cluster.in_flight.size - 1]
