@@ -4,6 +4,7 @@ import ./copies
 import ./host { Duty, Host, Receipt, Report }
 import ./progress { gets_notice, notices_flow, reports_flow }
 import ./record { HostId, Run }
+import ./rest
 import ./safety { Fact, History, Survivor }
 
 // A crash notice comes from the network, and says that a run of the packet's `from` has ended.
@@ -309,4 +310,33 @@ pub proof fn every_wait_names_a_host(cluster: Cluster, id: HostId) {
       if safety.is_confirmed_by(host, x) { host.has_joined() }
     }
   }
+}
+
+// Whether every packet that was needed has arrived, and no host has anything left to do.
+pub spec fn is_at_rest(cluster: Cluster) -> Bool {
+  cluster.in_flight.is_empty()
+    and notices_flow(cluster.hosts, cluster.in_flight)
+    and reports_flow(cluster.hosts, cluster.in_flight)
+    and rest.are_idle(cluster.hosts)
+}
+
+// If the board is open, every host that's on is available, holds all the posts that the others do,
+// and has acknowledged its own. If it's closed, each lists a host that's off.
+pub proof fn nobody_is_stuck_at_rest(cluster: Cluster) {
+  require is_at_rest(cluster)
+  claim rest.nobody_is_stuck(cluster.hosts)
+
+  rest.all_news_is_in(cluster.hosts, cluster.history)
+  rest.waits_have_ended(cluster.hosts, cluster.history, cluster.survivor)
+}
+
+// A wait that's left names only hosts that are off, so there's always one to switch on.
+pub proof fn a_wait_at_rest_names_absent_hosts(cluster: Cluster, id: HostId) {
+  require is_at_rest(cluster), id < cluster.hosts.size, cluster.hosts[id].phase is :returning
+  claim if cluster.hosts[id].awaited() returns named {
+    not named.is_empty() and every other in named { cluster.hosts[other].phase is :off }
+  }
+
+  rest.all_news_is_in(cluster.hosts, cluster.history)
+  nobody_is_stuck_at_rest(cluster)
 }

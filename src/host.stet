@@ -7,6 +7,7 @@
 // and reopening a closed one, since the host that went down last is always among those listed.
 import ./progress
 import ./record { HostId, Record, Run, Update }
+import ./rest
 
 pub type Phase = off | returning | available
 
@@ -152,6 +153,8 @@ fn Host.owe_reports(edit self) {
 pub type Duty = join | become_available | mourn(HostId) | acknowledge | report_to(HostId)
 
 pub fn Host.next_duty(self) -> Duty? {
+  claim if result is none { rest.is_idle(self) }
+
   if @phase is :off { return none }
   if @should_join() { return :join }
   if @may_become_available() { return :become_available }
@@ -268,6 +271,15 @@ pub fn Host.awaited(self) -> List<HostId> {
         result.has(other) or (@peers[other].is_back() and not result.is_empty())
       }
     }
+  }
+
+  // It names a host that's back only if all that it needs are.
+  claim if @phase is :returning and result.any(other => @peers[other].is_back()) {
+    every other in 0..@peers.size { not @needs_answer(other) or @peers[other].is_back() }
+  }
+
+  claim if @phase is :returning {
+    every other in result { @needs_answer(other) }
   }
 
   // A post that can't be acknowledged yet is waiting for someone.
