@@ -100,6 +100,8 @@ fn latest_ended_run(host: Host) -> Run {
 }
 
 pub fn Cluster.switch_off(edit self, id: HostId) {
+  claim safety.differ_only_at(old @hosts, @hosts, id) and @hosts[id].phase is :off
+
   @hosts[id].switch_off()
   proof safety.one_host_changes(old @hosts, @hosts, @history, id)
   spec hosts = @hosts
@@ -113,6 +115,8 @@ pub fn Cluster.switch_off(edit self, id: HostId) {
 
 // The host is told of the crashes that it missed, with the usual delays.
 pub fn Cluster.switch_on(edit self, id: HostId) {
+  claim safety.differ_only_at(old @hosts, @hosts, id) and @hosts[id].phase is :returning
+
   @hosts[id].switch_on()
   proof safety.one_host_changes(old @hosts, @hosts, @history, id)
   spec hosts = @hosts
@@ -199,6 +203,8 @@ pub fn Cluster.work(edit self, id: HostId) -> Duty? {
       if safety.lists(@hosts[id], other) { holds(host, receipt) }
     }
   }
+
+  claim if result is none { rest.is_idle(@hosts[id]) }
 
   // No other host changes, and this one's phase changes only if it becomes available.
   claim safety.differ_only_at(old @hosts, @hosts, id)

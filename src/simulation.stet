@@ -1,10 +1,12 @@
 // Drives a cluster through a series of actions, and delivers its packets in an order that a seed
 // decides.
 import random
-import ./cluster { Cluster, Packet, has_available_host }
+import ./cluster { Cluster, Packet, has_available_host, is_at_rest }
 import ./narrator { Narrator }
 import ./progress
 import ./record { HostId }
+import ./rest { are_idle, is_idle }
+import ./safety
 
 // One direction between two hosts. It also carries the notice that `from` has crashed.
 pub data Link { from: HostId, to: HostId }
@@ -32,6 +34,8 @@ pub type Simulation {
   claim progress.reports_flow(@cluster.hosts, @cluster.in_flight)
 
 pub fn Simulation.new(names: [Text], seed: Int) -> Simulation {
+  claim are_idle(result.cluster.hosts)
+
   cluster = Cluster(names.size)
   narrator = Narrator(names, cluster)
   Simulation { cluster, held: Set(), rng: random.new(seed), narrator }
@@ -40,8 +44,24 @@ pub fn Simulation.new(names: [Text], seed: Int) -> Simulation {
 // Takes the action, delivers the packets that aren't held, and tells what happened. With
 // `max_deliveries`, some packets may still be on their way when the next action comes.
 pub fn Simulation.play(edit self, action: Action, max_deliveries: Size? = none) -> Text {
+  // No host is left with work to do.
+  proved require are_idle(@cluster.hosts)
+  claim are_idle(@cluster.hosts)
+
+  // Unless the deliveries are cut short, only held packets are left. With no link held, the claims
+  // about a cluster at rest apply, so no host is left waiting for one that's on.
+  claim if max_deliveries is none {
+    every packet in @cluster.in_flight { @holds_back(packet) }
+  }
+
+  claim if max_deliveries is none and @held.is_empty() { is_at_rest(@cluster) }
+
   match action {
-    :on(ids) => for id in ids { @switch_on(id) }
+    :on(ids) => for id in ids {
+      invariant are_idle(@cluster.hosts)
+
+      @switch_on(id)
+    }
     :off(ids) => @switch_off(ids)
     :post(id, text) => if @admits_users(id) {
       @cluster.post(id, text)
@@ -55,6 +75,8 @@ pub fn Simulation.play(edit self, action: Action, max_deliveries: Size? = none) 
 
   var delivered = 0
   while delivered != max_deliveries and @pick_packet() is some(index) {
+    invariant are_idle(@cluster.hosts)
+
     @deliver(index)
     delivered += 1
   }
@@ -65,6 +87,8 @@ pub fn Simulation.play(edit self, action: Action, max_deliveries: Size? = none) 
 }
 
 fn Simulation.switch_on(edit self, id: HostId) {
+  claim if are_idle(old @cluster.hosts) { are_idle(@cluster.hosts) }
+
   if @cluster.hosts[id].phase is not :off { return @narrator.already(id, "on") }
   @cluster.switch_on(id)
   @narrator.came_back(@cluster.hosts[id])
@@ -73,8 +97,12 @@ fn Simulation.switch_on(edit self, id: HostId) {
 
 // They all go off before any of them hears of another's crash.
 fn Simulation.switch_off(edit self, ids: [HostId]) {
+  claim if are_idle(old @cluster.hosts) { are_idle(@cluster.hosts) }
+
   was_open = @cluster.is_open()
   for id in ids {
+    invariant if are_idle(old @cluster.hosts) { are_idle(@cluster.hosts) }
+
     if @cluster.hosts[id].phase is :off {
       @narrator.already(id, "off")
     } else {
@@ -92,15 +120,32 @@ fn Simulation.admits_users(edit self, id: HostId) -> Bool {
   is_available
 }
 
+spec fn Simulation.holds_back(self, packet: Packet) -> Bool {
+  @held.has(Link { from: packet.from, to: packet.to })
+}
+
 fn Simulation.is_held(self, packet: Packet) -> Bool {
   @held.has(Link { from: packet.from, to: packet.to })
 }
 
 fn Simulation.pick_packet(edit self) -> Size? {
+  claim @cluster == old @cluster and identical(@held, old @held)
+  claim if result is some(index) {
+    index < @cluster.in_flight.size and not @holds_back(@cluster.in_flight[index])
+  } else {
+    every packet in @cluster.in_flight { @holds_back(packet) }
+  }
+
   count = @cluster.in_flight.size
   if count == 0 { return none }
   start = @rng.below(count)
   for offset in 0..count {
+    invariant every at in 0..count {
+      if start <= at < start + offset or at + count < start + offset {
+        @holds_back(@cluster.in_flight[at])
+      }
+    }
+
     index = (start + offset) % count
     if not @is_held(@cluster.in_flight[index]) { return index }
   }
@@ -109,6 +154,10 @@ fn Simulation.pick_packet(edit self) -> Size? {
 }
 
 fn Simulation.deliver(edit self, index: Size) {
+  // Nothing crosses a held link.
+  proved require index < @cluster.in_flight.size and not @holds_back(@cluster.in_flight[index])
+  claim if are_idle(old @cluster.hosts) { are_idle(@cluster.hosts) }
+
   (from, to) = (@cluster.in_flight[index].from, @cluster.in_flight[index].to)
   had = @cluster.hosts[to].record.post_count()
   @cluster.deliver(index)
@@ -119,8 +168,16 @@ fn Simulation.deliver(edit self, index: Size) {
 }
 
 fn Simulation.finish_work(edit self, id: HostId) {
+  claim safety.differ_only_at(old @cluster.hosts, @cluster.hosts, id)
+    and is_idle(@cluster.hosts[id])
+
   was_open = @cluster.is_open()
   while @cluster.work(id) is some(duty) {
+    invariant @cluster.hosts.size == old @cluster.hosts.size
+    invariant every other, host in @cluster.hosts {
+      other == id or host == (old @cluster.hosts)[other]
+    }
+
     invariant @narrator.told_open == has_available_host(@cluster.hosts)
     invariant was_open == @narrator.told_open
       or (id < @cluster.hosts.size and @cluster.hosts[id].phase is :available)
