@@ -8,6 +8,7 @@
 import ./progress
 import ./record { HostId, Record, Run, Update }
 import ./rest
+import ./safety
 
 pub type Phase = off | returning | available
 
@@ -155,6 +156,9 @@ pub type Duty = join | become_available | mourn(HostId) | acknowledge | report_t
 pub fn Host.next_duty(self) -> Duty? {
   claim if result is none { rest.is_idle(self) }
 
+  // A host doesn't join, and so add to the hosts that are waited for, on news that it knows is old.
+  claim if result == :join { rest.has_reason_to_join(self) }
+
   if @phase is :off { return none }
   if @should_join() { return :join }
   if @may_become_available() { return :become_available }
@@ -285,6 +289,14 @@ pub fn Host.awaited(self) -> List<HostId> {
   // A post that can't be acknowledged yet is waiting for someone.
   claim if @phase is :available and @peers.size == @record.entries.size {
     result.is_empty() == (@unacknowledged_count() == 0 or @may_acknowledge())
+  }
+
+  // It names just the listed hosts that aren't known to have stored that post.
+  claim if @phase is :available and @unacknowledged_count() > 0 {
+    every other in 0..@peers.size {
+      result.has(other)
+        == (@depends_on(other) and safety.own_posts_at(self, other) <= @next_to_acknowledge)
+    }
   }
 
   match @phase {

@@ -118,3 +118,34 @@ test "a post's wait names the hosts that haven't stored it" {
   talk(edit ann, edit bo)
   expect ann.awaited() == [2]
 }
+
+test "a host never acknowledges a post that it took before it went off" {
+  var ann = Host(0, 2), bo = Host(1, 2)
+  ann.take_post("old")
+  ann.restart()
+  talk(edit ann, edit bo)
+  expect ann.phase is :available and bo.record.post_count() == 1
+
+  ann.take_post("new")
+  expect send(edit ann, edit bo) and send(edit bo, edit ann)
+  expect ann.acknowledge() == Receipt { host: 0, position: 1, text: "new" }
+}
+
+test "a visitor doesn't join on a late report from a host that it knows has crashed" {
+  var ann = Host(0, 2), bo = Host(1, 2)
+  ann.receive_crash_notice(1, 1)
+  bo.restart()
+  expect send(edit bo, edit ann)
+
+  bo.receive_crash_notice(0, 1)
+  expect send(edit ann, edit bo)
+  _ = bo.reports_for(0)
+  expect not bo.has_joined() and bo.awaited() == [0]
+}
+
+test "a host's first report carries no posts" {
+  var ann = Host(0, 2)
+  ann.take_post("hello")
+  ann.restart()
+  expect ann.reports_for(1).map(report => report.updates[0].posts.size) == [0]
+}

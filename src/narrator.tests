@@ -38,7 +38,8 @@ const punctuation = ascii_set(",.:\"[]")
 // What the reader has been told of one host.
 data Belief {
   phase: Phase = :available,
-  post_count: Int = 0,  // Only kept up while the host is returning.
+  post_count: Int = 0,       // Only kept up while the host is returning.
+  pending: List<Text> = [],  // The posts that it took in this run and hasn't acknowledged.
   running: List<HostId>,
   awaited: List<HostId> = [],
   awaited_off: List<HostId> = [],
@@ -83,7 +84,7 @@ fn Reader.read_line(edit self, line: Str, before: [Host], after: Simulation) {
   phase = @beliefs[id].phase
   match form {
     "H goes off" | "H goes off leaving N post unacknowledged" => {
-      expect phase is not :off and number == before[id].unacknowledged_count()
+      expect phase is not :off and number == @beliefs[id].pending.size
       @beliefs[id] = Belief { phase: :off, running: [] }
     }
     "No host is available so the board is closed" => {
@@ -118,6 +119,8 @@ fn Reader.read_line(edit self, line: Str, before: [Host], after: Simulation) {
     "H acknowledges N stored at H" => {
       expect phase is :available and groups[1].has(id)
       for holder in groups[1] { expect texts(hosts[holder].record).has("{number}") }
+      expect @beliefs[id].pending.first() == "{number}"
+      @beliefs[id].pending.remove(0)
       @acknowledged.push((id, "{number}"))
     }
     "H record who is running H" => for subject in subjects {
@@ -159,7 +162,7 @@ fn Reader.expect_to_know(edit self, cluster: Cluster) {
     if host.phase is :returning { expect belief.post_count == texts(host.record).size }
     if host.phase is :available { expect belief.running == listed(host) }
 
-    if host.phase is :returning or (host.phase is :available and host.unacknowledged_count() > 0) {
+    if host.phase is :returning or not belief.pending.is_empty() {
       expect not belief.awaited.is_empty() and belief.awaited == host.awaited()
       expect belief.awaited_off
         == belief.awaited.filter(other => cluster.hosts[other].phase is :off)
@@ -178,7 +181,7 @@ fn expect_full_answer(action: Action, story: Str, before: [Host]) {
     }
     :read(id) => {
       shown = sentences.filter(each => each.form == "N H N").map(each => "{each.number}")
-      expect shown.sorted() == texts(before[id].record).sorted()
+      expect shown == before[id].record.board().map(((_, post)) => post.text)
       expect story.contains("There are no posts") == shown.is_empty()
     }
     :on(ids) => expect story.count(" is back ") + story.count(" is already on") == ids.size
@@ -209,6 +212,10 @@ test "every explanation is true, and together they tell how things stand" {
       action = any_action(edit rng, simulation, step)
       before = simulation.cluster.hosts
       story = simulation.play(action, any_max_deliveries(edit rng))
+
+      if action is :post(id, text) and reader.beliefs[id].phase is :available {
+        reader.beliefs[id].pending.push(text)
+      }
 
       // These actions explain every wait, even one that hasn't changed.
       if action is :on(_) | :off(_) | :status {

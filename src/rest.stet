@@ -26,9 +26,9 @@ pub spec fn nobody_is_stuck(hosts: [Host]) -> Bool {
   }
 }
 
-pub spec fn is_back(host: Host, x: Int) -> Bool { combined(host, x) > noticed(host, x) }
+spec fn is_back(host: Host, x: Int) -> Bool { combined(host, x) > noticed(host, x) }
 
-spec fn has_reason_to_join(host: Host) -> Bool {
+pub spec fn has_reason_to_join(host: Host) -> Bool {
   (any x in 0..host.peers.size { seen_available(host, x) > noticed(host, x) })
     or (lists(host, host.id)
       and every x in 0..host.peers.size { x == host.id or not lists(host, x) or is_back(host, x) })
