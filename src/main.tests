@@ -1,5 +1,5 @@
 // These tests run the real main on a simulated machine.
-import server/scenarios { CommandResult, run_command }
+import server/scenarios { CommandResult, run_command, write_file }
 
 const survivor: [u8] = embed "../examples/survivor.txt"
 const combined: [u8] = embed "../examples/combined.txt"
@@ -62,6 +62,21 @@ test "a script can come from a file, and a bad one plays nothing" with scenarios
   })
 }
 
+test "a script that isn't UTF-8 plays nothing" with scenarios {
+  with_tool(() => {
+    write_file("latin", concat(["hosts ann\npost ann caf", [0xe9]]))
+    expect run_command("run latin")
+      == CommandResult { exit_code: 2, stderr: "lastdown: the script isn't UTF-8\n" }
+  })
+}
+
+test "the seed decides the order in which a script's messages arrive" with scenarios {
+  with_tool(() => {
+    expect story_of(survivor, 1) == story_of(survivor, 1)
+    expect [2, 3, 4, 5].any(seed => story_of(survivor, seed) != story_of(survivor, 1))
+  })
+}
+
 test "a post can't send control codes to the terminal" with scenarios {
   with_tool(() => {
     expect not story_of("hosts ann\npost ann \u{1b}[2J\nread ann", 1).contains("\u{1b}")
@@ -78,6 +93,23 @@ test "a random run repeats by its seed, and ends with every host available" with
 
     (_, status) = result.stdout.cut_text("> status\n")
     expect status is some(lines) and lines.count(": available, ") == count
+  })
+}
+
+fn random_actions(options: Str) -> List<Text> {
+  run_command("random {options}").stdout
+    .lines()
+    .filter(line => line.starts_with(">"))
+    .map(line => line)
+}
+
+test "a random run takes as many steps as it's asked to, and its seed chooses them" with scenarios {
+  with_tool(() => {
+    expect random_actions("--steps 0") == ["> status"]
+    expect random_actions("--steps 1").size > 1
+
+    // A lone host's messages can't come in a different order.
+    expect random_actions("a --seed 1") != random_actions("a --seed 2")
   })
 }
 

@@ -72,6 +72,24 @@ test "a held link stays held through restarts, and keeps what was sent before th
   expect simulation.play(:release(link)).starts_with("  bo copies 1 missing post from ann.\n")
 }
 
+test "a link that's held twice is held until it's released once" {
+  link = Link { from: ann, to: bo }
+  var simulation =
+    after([:off([bo, cy, dee]), :hold(link), :hold(link), :post(ann, "a"), :post(ann, "b")])
+  expect simulation.play(:on([bo])).ends_with(
+    "  bo waits for ann (on, but delayed), cy (off) and dee (off), which might hold newer posts.\n"
+  )
+  expect simulation.play(:release(link)).starts_with("  bo copies 2 missing posts from ann.\n")
+}
+
+test "an action that's cut short delivers just so many packets" {
+  // The hosts go off together, so their six crash notices reach nobody and cause no reports.
+  count = each(0..=6)
+  var simulation = Simulation(names, 1)
+  _ = simulation.play(:off([ann, bo, cy, dee]), count)
+  expect simulation.cluster.in_flight.size == 6 - count
+}
+
 // Runs the check on many simulations, each after a rough run, once all its links are released.
 fn after_held_links(check: fn(edit Simulation)) {
   for seed in 0..600 {
