@@ -39,7 +39,7 @@ pub type Cluster {
     if reports_flow(old @hosts, old @in_flight) { reports_flow(@hosts, @in_flight) }
   }
 
-  // The rest are why that stays true.
+  // The rest are why no acknowledged post is lost.
   claim safety.is_safe(@hosts, @history)
   claim safety.is_survivor(@survivor, @hosts, @history.facts)
   claim every packet in @in_flight { is_genuine(packet, @hosts, @history.sent) }
@@ -103,7 +103,6 @@ pub fn Cluster.switch_off(edit self, id: HostId) {
   claim safety.differ_only_at(old @hosts, @hosts, id) and @hosts[id].phase is :off
 
   @hosts[id].switch_off()
-  proof safety.one_host_changes(old @hosts, @hosts, @history, id)
   spec hosts = @hosts
   for other in 0..@hosts.size {
     invariant @hosts == hosts and (old @in_flight).is_prefix_of(@in_flight)
@@ -175,10 +174,15 @@ fn Cluster.deliver_report(edit self, id: HostId, report: Report) {
   claim progress.has_learned((old @hosts)[id], @hosts[id], report)
 
   @hosts[id].receive_report(report)
+
+  // The report's posts are true copies, so the host's still are, and it got none of its own.
+  prove copies.has_true_copies(@hosts[id], old @hosts)
+  prove copies.posts_from(@hosts[id], id) == copies.posts_from((old @hosts)[id], id)
   proof safety.report_arrives(old @hosts, @hosts, @history, id, report)
   proof progress.report_arrives(old @hosts, @hosts, @history, @in_flight, id, report)
 }
 
+// Drops a packet. That never loses a post, but a wait may not end unless a report replaces it.
 pub fn Cluster.discard(edit self, index: Size) {
   claim if notices_flow(old @hosts, old @in_flight) and (old @in_flight)[index].body is :report(_) {
     notices_flow(@hosts, @in_flight)
@@ -204,6 +208,7 @@ pub fn Cluster.work(edit self, id: HostId) -> Duty? {
     }
   }
 
+  // A host stops only when it has nothing left to do.
   claim if result is none { rest.is_idle(@hosts[id]) }
 
   // No other host changes, and this one's phase changes only if it becomes available.
@@ -214,6 +219,7 @@ pub fn Cluster.work(edit self, id: HostId) -> Duty? {
     @hosts[id].phase == (old @hosts)[id].phase
   }
 
+  // A report that has just been sent makes the earlier ones on its link needless.
   claim if result is some(:report_to(_)) and reports_flow(old @hosts, old @in_flight) {
     @in_flight.last() is some(packet) and progress.is_latest(packet, @hosts)
   }
@@ -259,6 +265,9 @@ fn Cluster.mourn(edit self, id: HostId, other: HostId) {
 
 fn Cluster.acknowledge(edit self, id: HostId) {
   proved require id < @hosts.size and @hosts[id].may_acknowledge()
+  claim @receipts.last() is some(receipt) and receipt.host == id and every other, host in @hosts {
+    if safety.lists(@hosts[id], other) { holds(host, receipt) }
+  }
 
   spec fact = Fact {
     host: id,
@@ -308,13 +317,9 @@ pub proof fn every_wait_names_a_host(cluster: Cluster, id: HostId) {
   claim if cluster.hosts[id].awaited() returns named { not named.is_empty() }
 
   host = cluster.hosts[id]
-  prove safety.is_sound_host(host, cluster.hosts, cluster.history)
   if safety.has_all_answers(host) {
     // It would list the survivor, who would be either itself or someone who has confirmed its join.
     safety.answers_bring_every_fact(cluster.hosts, cluster.history, id, cluster.history.facts.size)
-    prove every x in 0..host.peers.size {
-      if safety.is_confirmed_by(host, x) { host.has_joined() }
-    }
   }
 }
 
@@ -332,6 +337,7 @@ pub proof fn nobody_is_stuck_at_rest(cluster: Cluster) {
   require is_at_rest(cluster)
   claim rest.nobody_is_stuck(cluster.hosts)
 
+  // With nothing on its way, the hosts that are on know all that they need of each other.
   rest.all_news_is_in(cluster.hosts, cluster.history)
   rest.waits_have_ended(cluster.hosts, cluster.history, cluster.survivor)
 }

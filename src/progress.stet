@@ -96,12 +96,14 @@ pub spec fn is_news(packet: Packet, from: Host, to: Host) -> Bool {
   is_greeting(packet, from, to) and packet.body is :report(report) and is_fresh(report, from, to)
 }
 
+// Whether `to` has heard from the present run of `from`, or is going to.
 pub spec fn greets(from: Host, to: Host, packets: [Packet]) -> Bool {
   heard(to, from.id) >= from.run
     or owes(from, to.id)
     or any packet in packets { is_greeting(packet, from, to) }
 }
 
+// Whether `to` is going to be up to date, provided that `from` has heard from it.
 pub spec fn informs(from: Host, to: Host, packets: [Packet]) -> Bool {
   heard(from, to.id) < to.run
     or is_up_to_date(from, to)
@@ -297,12 +299,6 @@ pub proof fn report_is_spent(
 
   prove if is_news(packet, hosts[packet.from], hosts[packet.to]) {
     is_up_to_date(hosts[packet.from], hosts[packet.to])
-  }
-
-  prove every a in 0..hosts.size {
-    every b in 0..hosts.size {
-      if informs(hosts[a], hosts[b], packets) { informs(hosts[a], hosts[b], rest) }
-    }
   }
 }
 

@@ -82,14 +82,8 @@ proof fn needs_an_answer(hosts: [Host], history: History, survivor: safety.Survi
   require 0 <= id < hosts.size, hosts[id].phase is :returning, is_idle(hosts[id])
   claim not safety.has_all_answers(hosts[id])
 
-  host = hosts[id]
-  prove safety.is_sound_host(host, hosts, history)
-  if safety.has_all_answers(host) {
+  if safety.has_all_answers(hosts[id]) {
     safety.answers_bring_every_fact(hosts, history, id, history.facts.size)
-    prove lists(host, survivor.host)
-    prove every x in 0..hosts.size {
-      if is_confirmed_by(host, x) { joined(host, id) == host.run }
-    }
   }
 }
 
@@ -102,9 +96,8 @@ proof fn misses_someone(hosts: [Host], history: History, survivor: safety.Surviv
   needs_an_answer(hosts, history, survivor, id)
   prove safety.is_sound_host(host, hosts, history)
   if joined(host, id) != host.run {
-    prove every x in 0..hosts.size { not is_confirmed_by(host, x) }
     if every x in 0..hosts.size { is_on(hosts[x]) or not lists(host, x) } {
-      // Each host that it lists would have nothing to wait for.
+      // Any other host that it listed would have had every answer, and so be available.
       prove every x in 0..hosts.size {
         if x != id and lists(host, x) { false }
       } by {

@@ -289,6 +289,8 @@ pub proof fn join_is_settled(hosts: [Host], history: History, id: Int, fact: Fac
   answers_bring_every_fact(hosts, history, id, history.facts.size)
   prove is_sound_host(host, hosts, history)
   prove lists(host, fact.witness)
+
+  // Each confirmation shows that its host stored the join.
   prove is_stored_by_listed(fact, hosts, host)
   prove has_heard_witness(host, fact, history.sent)
 

@@ -173,7 +173,6 @@ fn Simulation.finish_work(edit self, id: HostId) {
 
   was_open = @cluster.is_open()
   while @cluster.work(id) is some(duty) {
-    invariant @cluster.hosts.size == old @cluster.hosts.size
     invariant every other, host in @cluster.hosts {
       other == id or host == (old @cluster.hosts)[other]
     }
