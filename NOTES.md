@@ -8,7 +8,9 @@
   end the wait too, if its record shows that it outlived those that were.
 - **What becomes of a post that was never acknowledged?** It stays on the disks that it reached, and
   spreads when one of those hosts returns. So it can be read, be missing after a restart, and then
-  appear again. Only acknowledged posts are promised.
+  appear again. Only acknowledged posts are promised. In particular, a host that has confirmed
+  another's return can take a post and go off. The other may then reopen the board without that
+  post, and the explanation still says that "their copies are now combined". Should it say less?
 
 ## Rules that must always hold
 1. The board never reopens while an absent host might hold newer acknowledged posts.

@@ -82,6 +82,16 @@ test "a link that's held twice is held until it's released once" {
   expect simulation.play(:release(link)).starts_with("  bo copies 2 missing posts from ann.\n")
 }
 
+test "late confirmations reopen the board without a post that was never acknowledged" {
+  late = Link { from: cy, to: bo }
+  var simulation = after([:off([bo, dee]), :hold(late), :on([bo])])
+  for to in [bo, cy] { _ = simulation.play(:hold(Link { from: ann, to })) }
+  _ = simulation.play(:post(ann, "stored only at ann"))
+  _ = simulation.play(:off([ann, cy]))
+  expect simulation.play(:release(late)).starts_with("  bo reopens the board with 0 posts.\n")
+  expect simulation.cluster.receipts.is_empty()
+}
+
 test "an action that's cut short delivers just so many packets" {
   // The hosts go off together, so their six crash notices reach nobody and cause no reports.
   count = each(0..=6)
