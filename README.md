@@ -52,8 +52,8 @@ send each other their records, and combine them by taking the larger of each par
   that could have failed last are back. It becomes available once every listed host has stored that
   it joined, and has sent it their posts.
 
-src/host.stet has those rules, src/cluster.stet the network, and src/safety.stet the reason that
-they're enough.
+src/host.stet has those rules, and src/cluster.stet the network. src/safety.stet shows why no
+acknowledged post is lost, and src/progress.stet and src/rest.stet show why waits end.
 
 ## What's proved and what's tested
 **Proved,** for any number of hosts, with crashes between any two steps, and with messages that are
@@ -61,14 +61,38 @@ late, out of order or lost:
 - Every available host holds every post that was ever acknowledged, word for word. So the board
   never reopens without a post that only an absent host has, and a returning host isn't available
   until it has copied them all.
+- A post is acknowledged only once it's stored by every host that its own host's record lists.
+- Only an available host shows its board, and that board has every acknowledged post. Printing it
+  and its order are only tested.
 - A waiting host always names at least one other host, and only ones that its record lists. A
   returning host names every host whose answer it still needs and that it doesn't know to be back.
+  A post waits for just the listed hosts that aren't known to have stored it.
+
+**Proved** of the simulator, whatever links were held and whichever hosts went off before:
+- Nothing crosses a held link, and holding one loses nothing that's needed to end a wait.
+- After an action, if no link is held and the messages weren't cut short, as a random run may do:
+  - If the board is open, even at a single host, every host that's on is available, has the same
+    posts as the others, and has no post left to acknowledge.
+  - If it's closed, every host that's on has a record that lists a host that's off, and its wait
+    names only hosts that are off. So with every host on, the board is open.
+- The board is announced as closed each time that it closes, and as reopened each time that it
+  reopens, and at no other time. A host is "available again" only on a board that was already open.
+  The words of those three lines are only tested.
+- A status's first line says that the board is open if a host is available, and closed if none is.
 
 The proofs take each write to a host's disk to be whole and permanent, as it is in the simulator.
-They don't rule out a panic.
+They don't rule out a panic, or hosts that go on sending messages for ever. They stop before the
+script is read and before the text is printed.
 
-**Only tested,** on random runs and against a model that knows who really went down last:
-- The board takes posts down to one survivor, and reopens as soon as the last group is back.
+**Only tested,** on examples and random runs:
+- The board reopens as soon as the hosts that really went down last are back. That's compared with
+  a model that knows who they were, in runs where no message is delayed.
 - Switching on the hosts that a wait names, and any that it goes on to name, ends it.
-- All hosts end up showing the same posts in the same order.
-- Reading a script, showing the board, and the wording of the explanations.
+- A returning host also copies the unacknowledged posts that the hosts it lists held when it came
+  back.
+- A post at an available host is taken. A host acknowledges its posts in order, once each, and none
+  from before it last went off.
+- All hosts end up showing the same order, in which a post follows all that its host held.
+- The rest of the explanations. A reader in the tests checks each line against the hosts, with
+  links held and messages cut short, and has to end each action knowing how things stand.
+- Reading a script, the options, and the actions that a random run makes up.
