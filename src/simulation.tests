@@ -88,7 +88,9 @@ test "late confirmations reopen the board without a post that was never acknowle
   for to in [bo, cy] { _ = simulation.play(:hold(Link { from: ann, to })) }
   _ = simulation.play(:post(ann, "stored only at ann"))
   _ = simulation.play(:off([ann, cy]))
-  expect simulation.play(:release(late)).starts_with("  bo reopens the board with 0 posts.\n")
+  story = simulation.play(:release(late))
+  expect story.starts_with("  bo reopens the board with 0 posts.\n")
+  expect not story.contains("combined")
   expect simulation.cluster.receipts.is_empty()
 }
 
