@@ -3,7 +3,7 @@
 import random
 import ./host { Phase }
 import ./record { Record }
-import ./rough_runs { any_action, any_max_deliveries, host_names }
+import ./rough_runs { any_action, any_max_deliveries, host_names, interrupting_action }
 import ./simulation { Action, Link, Simulation }
 
 // A line with its particulars taken out. `bo copies 2 missing posts from cy.` has the form
@@ -50,6 +50,8 @@ type Reader {
   is_open: Bool = true,
   acknowledged: List<(HostId, Text)> = [],
   last_down: List<HostId> = [],  // The available hosts that the latest `off` took down.
+  reopener: HostId = 0,
+  reopened_with: Int = 0,  // How many posts it held at that moment.
   forms_read: Set<Text> = Set(),
 }
 
@@ -107,11 +109,13 @@ fn Reader.read_line(edit self, line: Str, before: [Host], after: Simulation) {
       expect phase is :returning and number == @beliefs[id].post_count
       expect form.contains("reopens") == not @is_open
       @beliefs[id] = Belief { phase: :available, running: [] }
+      if not @is_open { (@reopener, @reopened_with) = (id, number) }
       @is_open = true
     }
     "Only H could have failed last" => expect subjects.size == 1 and subjects == @last_down
     "Only H could have failed last and their copies are now combined" => {
       expect subjects.size > 1 and @last_down.all(last => subjects.has(last))
+      @expect_copied(subjects, before, hosts)
     }
     "The record show that H went down earlier" => {
       expect not @last_down.any(last => subjects.has(last))
@@ -143,6 +147,16 @@ fn Reader.read_line(edit self, line: Str, before: [Host], after: Simulation) {
       expect number == texts(hosts[id].record).size and groups[1] == listed(hosts[id])
     }
   }
+}
+
+fn posts_among(ids: [HostId], hosts: [Host]) -> Set<Text> {
+  Set.of(ids.flat_map(id => texts(hosts[id].record)))
+}
+
+// The board reopened with every post that these hosts held.
+fn Reader.expect_copied(self, ids: [HostId], before: [Host], after: [Host]) {
+  held = posts_among(ids, before)
+  expect held.size <= @reopened_with and posts_among([@reopener], after).has_all(held)
 }
 
 fn Reader.read_wait(edit self, line: Str, groups: [List<HostId>], phase: Phase) {
@@ -202,6 +216,24 @@ fn expect_full_answer(action: Action, story: Str, before: [Host]) {
   }
 }
 
+fn Reader.follow(edit self, edit simulation: Simulation, action: Action, max_deliveries: Size?) {
+  before = simulation.cluster.hosts
+  story = simulation.play(action, max_deliveries)
+
+  if action is :post(id, text) and @beliefs[id].phase is :available {
+    @beliefs[id].pending.push(text)
+  }
+
+  // These actions explain every wait, even one that hasn't changed.
+  if action is :on(_) | :off(_) | :status {
+    for edit belief in @beliefs { belief.awaited = [] }
+  }
+
+  for line in story.lines() { @read_line(line, before, simulation) }
+  @expect_to_know(simulation.cluster)
+  expect_full_answer(action, story, before)
+}
+
 test "every explanation is true, and together they tell how things stand" {
   var forms_read = Set<Text>()
   for seed in 0..400 {
@@ -210,21 +242,7 @@ test "every explanation is true, and together they tell how things stand" {
     var reader = Reader(count)
     for step in 0..80 {
       action = any_action(edit rng, simulation, step)
-      before = simulation.cluster.hosts
-      story = simulation.play(action, any_max_deliveries(edit rng))
-
-      if action is :post(id, text) and reader.beliefs[id].phase is :available {
-        reader.beliefs[id].pending.push(text)
-      }
-
-      // These actions explain every wait, even one that hasn't changed.
-      if action is :on(_) | :off(_) | :status {
-        for edit belief in reader.beliefs { belief.awaited = [] }
-      }
-
-      for line in story.lines() { reader.read_line(line, before, simulation) }
-      reader.expect_to_know(simulation.cluster)
-      expect_full_answer(action, story, before)
+      reader.follow(edit simulation, action, any_max_deliveries(edit rng))
     }
 
     forms_read.add_all(reader.forms_read)
@@ -232,6 +250,19 @@ test "every explanation is true, and together they tell how things stand" {
 
   // The runs led to every form of sentence, and to a line of the status for each phase.
   expect forms_read.size == 25
+}
+
+// With one packet for each action, the reader sees every disk just as it was when a line was said.
+test "every explanation is true when hosts post and go off in the middle of a return" {
+  for seed in 0..200 {
+    count = 2 + seed % 3
+    var rng = random.new(seed), simulation = Simulation(host_names[..count], seed)
+    var reader = Reader(count)
+    for step in 0..200 {
+      action = interrupting_action(edit rng, simulation, step)
+      reader.follow(edit simulation, action, 1)
+    }
+  }
 }
 
 fn story_of(actions: [Action]) -> Text {

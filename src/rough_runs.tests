@@ -27,3 +27,16 @@ pub fn any_action(edit rng: random.Rng, simulation: Simulation, step: Int) -> Ac
 pub fn any_max_deliveries(edit rng: random.Rng) -> Size? {
   if rng.chance(0.3) { rng.below(12) } else { none }
 }
+
+// For runs that deliver a packet at a time. Hosts post and switch while a few packets are still on
+// their way, and a status lets time pass when there are many.
+pub fn interrupting_action(edit rng: random.Rng, simulation: Simulation, step: Int) -> Action {
+  hosts = simulation.cluster.hosts
+  id = rng.below(hosts.size)
+  if simulation.cluster.in_flight.size > rng.below(20) { return :status }
+  match hosts[id].phase {
+    :off => :on([id])
+    :returning => :status
+    :available => if rng.chance(0.5) { :post(id, "{step}") } else { :off([id]) }
+  }
+}
