@@ -8,9 +8,8 @@
   end the wait too, if its record shows that it outlived those that were.
 - **What becomes of a post that was never acknowledged?** It stays on the disks that it reached, and
   spreads when one of those hosts returns. So it can be read, be missing after a restart, and then
-  appear again. Only acknowledged posts are promised. In particular, a host that has confirmed
-  another's return can take a post and go off. The other may then reopen the board without that
-  post, and the explanation still says that "their copies are now combined". Should it say less?
+  appear again, ahead of later posts. Only acknowledged posts are promised. Should a read hide the
+  others, or mark them?
 
 ## Rules that must always hold
 1. The board never reopens while an absent host might hold newer acknowledged posts.
@@ -26,6 +25,8 @@
 - A host that goes off after joining, but before it's available, counts as one that could have
   failed last until an available host outlives it. A visit during an outage doesn't count, unless a
   late message makes the visitor think that the board is open or that the last group is back.
+- A restart says that the last hosts' copies are combined only if the reopened board has all their
+  posts. Otherwise it names the ones that hold unacknowledged posts which the board lacks.
 - A host that isn't available refuses both posts and reads.
 - A read shows all that the host holds, which may include posts that aren't yet acknowledged.
 - A post comes after all that its host held when it was written. Ties go by the order of the hosts.

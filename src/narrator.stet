@@ -60,14 +60,24 @@ pub fn Narrator.copied(edit self, to: HostId, from: HostId, count: Size) {
   @say("{@names[to]} copies {missing} from {@names[from]}.")
 }
 
-pub fn Narrator.reopened(edit self, host: Host) {
+pub fn Narrator.reopened(edit self, host: Host, cluster: Cluster) {
   proved require not @told_open and host.phase is :available
 
   @told_open = proof_only(true)
   group = host.record.listed()
-  combined = if group.size > 1 { ", and their copies are now combined" } else { "" }
+
+  // A host can get more posts after it has sent its confirmation, and only its own disk shows that.
+  ahead = group.filter(other => host.record.lacks_posts_of(cluster.hosts[other].record))
+  copies = if not ahead.is_empty() {
+    ", and {@names[host.id]} lacks only unacknowledged posts from {@list(ahead)}"
+  } else if group.size > 1 {
+    ", and their copies are now combined"
+  } else {
+    ""
+  }
+
   @say("{@names[host.id]} reopens the board with {posts(host.record.post_count())}.")
-  @say("  Only {@list(group)} could have failed last{combined}.")
+  @say("  Only {@list(group)} could have failed last{copies}.")
 
   outlived = host.record.hosts_where(other => not host.record.lists(other))
   if not outlived.is_empty() {

@@ -117,6 +117,15 @@ fn Reader.read_line(edit self, line: Str, before: [Host], after: Simulation) {
       expect subjects.size > 1 and @last_down.all(last => subjects.has(last))
       @expect_copied(subjects, before, hosts)
     }
+    "Only H could have failed last and H lacks only unacknowledged post from H" => {
+      expect @last_down.all(last => subjects.has(last)) and groups[1] == [@reopener]
+      @expect_copied(subjects.filter(other => not groups[2].has(other)), before, hosts)
+      for other in groups[2] {
+        expect subjects.has(other) and posts_among([@reopener, other], hosts).size > @reopened_with
+      }
+
+      expect @acknowledged.all(((_, text)) => texts(hosts[@reopener].record).has(text))
+    }
     "The record show that H went down earlier" => {
       expect not @last_down.any(last => subjects.has(last))
     }
@@ -254,6 +263,7 @@ test "every explanation is true, and together they tell how things stand" {
 
 // With one packet for each action, the reader sees every disk just as it was when a line was said.
 test "every explanation is true when hosts post and go off in the middle of a return" {
+  var left_out_count = 0
   for seed in 0..200 {
     count = 2 + seed % 3
     var rng = random.new(seed), simulation = Simulation(host_names[..count], seed)
@@ -262,7 +272,12 @@ test "every explanation is true when hosts post and go off in the middle of a re
       action = interrupting_action(edit rng, simulation, step)
       reader.follow(edit simulation, action, 1)
     }
+
+    if reader.forms_read.any(form => form.contains("lacks")) { left_out_count += 1 }
   }
+
+  // The runs would show little if no restart left out a post.
+  expect left_out_count > 10
 }
 
 fn story_of(actions: [Action]) -> Text {

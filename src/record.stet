@@ -92,6 +92,11 @@ pub fn Record.hosts_where(self, is_wanted: fn(HostId) -> Bool) -> List<HostId> {
 
 pub fn Record.post_count(self) -> Size { @entries.sum(entry => entry.posts.size) }
 
+// Two records have the same posts as far as both go, so it's enough to count them.
+pub fn Record.lacks_posts_of(self, other: Record) -> Bool {
+  any host, entry in @entries { entry.posts.size < other.entries[host].posts.size }
+}
+
 pub fn Record.join(edit self, host: HostId, run: Run) { @entries[host].joined = run }
 
 pub fn Record.mourn(edit self, host: HostId, run: Run) { @entries[host].mourned = run }

@@ -183,7 +183,7 @@ fn Simulation.finish_work(edit self, id: HostId) {
 
     match duty {
       :become_available if was_open => @narrator.rejoined(@cluster.hosts[id])
-      :become_available => @narrator.reopened(@cluster.hosts[id])
+      :become_available => @narrator.reopened(@cluster.hosts[id], @cluster)
       :acknowledge => {
         receipt = @cluster.receipts.last() else panic("acknowledging a post makes a receipt")
         @narrator.acknowledged(@cluster.hosts[id], receipt.text)

@@ -88,9 +88,13 @@ test "late confirmations reopen the board without a post that was never acknowle
   for to in [bo, cy] { _ = simulation.play(:hold(Link { from: ann, to })) }
   _ = simulation.play(:post(ann, "stored only at ann"))
   _ = simulation.play(:off([ann, cy]))
-  story = simulation.play(:release(late))
-  expect story.starts_with("  bo reopens the board with 0 posts.\n")
-  expect not story.contains("combined")
+  expect simulation.play(:release(late)) == """
+      bo reopens the board with 0 posts.
+        Only ann, bo and cy could have failed last, and bo lacks only unacknowledged posts from ann.
+        The records show that dee went down earlier.
+      bo records who is running: ann and bo.
+
+    """
   expect simulation.cluster.receipts.is_empty()
 }
 
