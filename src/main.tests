@@ -119,3 +119,17 @@ test "a random run refuses bad options" with scenarios {
     expect result.exit_code == 2 and result.stdout == ""
   })
 }
+
+test "a random run refuses a host's name that's empty, or isn't one word" with scenarios {
+  with_tool(() => {
+    result = run_command("random ann {each("''", "'ann bo'", "'bo\ncy'")} --steps 1")
+    expect result.exit_code == 2 and result.stdout == ""
+  })
+}
+
+test "a comment after the hosts isn't taken for more hosts" with scenarios {
+  with_tool(() => {
+    result = run_command("run", input: "hosts ann bo # the regulars\noff ann bo\n")
+    expect result.exit_code == 2 and result.stdout == ""
+  })
+}
