@@ -1,4 +1,5 @@
 // These tests run the real main on a simulated machine.
+import shlex
 import server/scenarios { CommandResult, run_command, write_file }
 
 const survivor: [u8] = embed "../examples/survivor.txt"
@@ -131,5 +132,19 @@ test "a comment after the hosts isn't taken for more hosts" with scenarios {
   with_tool(() => {
     result = run_command("run", input: "hosts ann bo # the regulars\noff ann bo\n")
     expect result.exit_code == 2 and result.stdout == ""
+  })
+}
+
+const name_parts: List<Text> = ["", "bo", "é", "-", "#", " ", "\t", "\n", "\u{1b}", "\u{202e}"]
+
+test "both commands take the same names for hosts, and show them as written" with scenarios {
+  with_tool(() => {
+    name = each(name_parts) + each(name_parts)
+    by_option = run_command(shlex.join(["random", "--steps", "0", "--", "ann", name]))
+    by_script = run_command("run", input: "hosts ann {name}\nstatus\n")
+    expect (by_option.exit_code == 0) == by_script.stdout.contains("\n  {name}: available")
+    if by_option.exit_code == 0 { expect by_option == by_script }
+    expect not by_script.stdout.contains("\u{fffd}")
+    if name is "boé" | "bo-" | "bo#" { expect by_option.exit_code == 0 }
   })
 }

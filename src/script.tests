@@ -35,3 +35,9 @@ test "any line is either read or refused" (start: Command, rest: Text) {
   script = parse("hosts a b\n{start.name} a {rest}") catch _ { return }
   expect not script.actions.is_empty()
 }
+
+test "a comment at the end of a line is never taken for hosts" (comment: Text) {
+  lines = each("hosts a b", "hosts a b\non a", "hosts a b\noff a", "hosts a b\nread a")
+  script = parse("{lines} #{comment.replace("\n", " ")}") catch _ { return }
+  expect script == parse(lines)
+}
