@@ -39,7 +39,9 @@ every message that isn't held arrives, in an order that `--seed` decides.
 | `release FROM TO` | Lets those arrive. |
 | `status` | Shows each host's state and record. |
 
-It exits with 2, and plays nothing, if an option or the script is wrong.
+A host's name is one word, which doesn't begin with `#` and has no control characters.
+
+The command exits with 2, and plays nothing, if an option or the script is wrong.
 
 ## How it works
 Each host's disk has a *record*: the posts, and for each host the latest run in which it joined and

@@ -21,11 +21,9 @@ type Command =
 data RunOptions { file: cli.File? }
 
 data RandomOptions {
-  hosts: Names = ["ann", "bo", "cy", "dee"],
+  hosts: List<Text> = ["ann", "bo", "cy", "dee"],
   steps: Size = 40,  // how many actions to take
 }
-
-type Names = List<Text> where Set.of(it).size == it.size, "two hosts have the same name"
 
 Options is cli.Cli { command as "COMMAND" }
 RunOptions is cli.Cli { file as "FILE" }
@@ -49,6 +47,8 @@ fn run_script(file: cli.File?, seed: Int) -> u8 {
 }
 
 fn run_random(names: [Text], steps: Size, seed: Int) -> u8 {
+  if script.objection_to(names) is some(message) { return refuse(message) }
+
   var simulation = Simulation(names, seed), rng = random.stream(seed, 1)
   for step in 1..=steps {
     action = chance.choose_action(edit rng, simulation, step)

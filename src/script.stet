@@ -27,8 +27,21 @@ fn Script.add_line(edit self, line: Str) {
 
   names: List<Text> = rest.words().map(word => word)
   if command != "hosts" or names.is_empty() { fail BadLine { message: hosts_come_first } }
-  if Set.of(names).size < names.size { fail BadLine { message: "two hosts have the same name" } }
+  if objection_to(names) is some(message) { fail BadLine { message } }
   @names = names
+}
+
+// Why these can't be the hosts' names, if they can't. A random run prints its actions as a script's
+// lines, so its names follow the same rules.
+pub fn objection_to(names: [Text]) -> Text? {
+  for name in names {
+    if name.starts_with("#") { return "a host's name can't begin with #, as a comment does" }
+    if name.is_empty() or name.char_list().any(char => char == ' ' or char.is_unsafe_to_print()) {
+      return "a host's name has to be one word, with no control characters"
+    }
+  }
+
+  if Set.of(names).size < names.size { "two hosts have the same name" } else { none }
 }
 
 fn first_word(text: Str) -> (Str, Str) {

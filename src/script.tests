@@ -38,6 +38,6 @@ test "any line is either read or refused" (start: Command, rest: Text) {
 
 test "a comment at the end of a line is never taken for hosts" (comment: Text) {
   lines = each("hosts a b", "hosts a b\non a", "hosts a b\noff a", "hosts a b\nread a")
-  script = parse("{lines} #{comment.replace("\n", " ")}") catch _ { return }
-  expect script == parse(lines)
+  expect parse("{lines} #{comment.replace("\n", " ")}") fails e
+    and e.line_number == lines.lines().size
 }
