@@ -71,7 +71,8 @@ late, out of order or lost:
   A post waits for just the listed hosts that aren't known to have stored it.
 
 **Proved** of the simulator, whatever links were held and whichever hosts went off before:
-- Nothing crosses a held link, and holding one loses nothing that's needed to end a wait.
+- Nothing crosses a link from its `hold` until its `release`, and holding one loses nothing that's
+  needed to end a wait.
 - After an action, if no link is held and the messages weren't cut short, as a random run may do:
   - If the board is open, even at a single host, every host that's on is available, has the same
     posts as the others, and has no post left to acknowledge.

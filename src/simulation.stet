@@ -56,6 +56,12 @@ pub fn Simulation.play(edit self, action: Action, max_deliveries: Size? = none) 
 
   claim if max_deliveries is none and @held.is_empty() { is_at_rest(@cluster) }
 
+  // A link is held from the action that holds it until the one that releases it, and only then.
+  claim every link: Link {
+    @held.has(link)
+      == (action == :hold(link) or ((old @held).has(link) and action != :release(link)))
+  }
+
   match action {
     :on(ids) => for id in ids {
       invariant are_idle(@cluster.hosts)
