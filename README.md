@@ -68,7 +68,7 @@ late, out of order or lost:
   and its order are only tested.
 - A waiting host always names at least one other host, and only ones that its record lists. A
   returning host names every host whose answer it still needs and that it doesn't know to be back.
-  A post waits for just the listed hosts that aren't known to have stored it.
+  A host's oldest waiting post names just the listed hosts that aren't known to have stored it.
 
 **Proved** of the simulator, whatever links were held and whichever hosts went off before:
 - Nothing crosses a link from its `hold` until its `release`, and holding one loses nothing that's
@@ -96,6 +96,8 @@ script is read and before the text is printed.
 - A post at an available host is taken. A host acknowledges its posts in order, once each, and none
   from before it last went off.
 - All hosts end up showing the same order, in which a post follows all that its host held.
-- The rest of the explanations. A reader in the tests checks each line against the hosts, with
-  links held and messages cut short, and has to end each action knowing how things stand.
+- `on`, `off`, `post` and `read` act on the hosts that they name.
+- The rest of the explanations, including the line that tells of a wait, and a restart's reasons. A
+  reader in the tests checks each line against the hosts, with links held and messages cut short,
+  and has to end each action knowing how things stand.
 - Reading a script, the options, and the actions that a random run makes up.

@@ -1,5 +1,5 @@
-// Puts what the hosts do into words. It sees the whole cluster, which no host does, but the reasons
-// that it gives come from each host's own record.
+// Puts what the hosts do into words. It sees the whole cluster, which no host does, but who could
+// have failed last, and who is waited for, come from each host's own record.
 import printf
 import ./cluster { Cluster, has_available_host }
 import ./host { Host }

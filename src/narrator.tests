@@ -257,7 +257,8 @@ test "every explanation is true, and together they tell how things stand" {
     forms_read.add_all(reader.forms_read)
   }
 
-  // The runs led to every form of sentence, and to a line of the status for each phase.
+  // The runs led to a line of the status for each phase, and to every form of sentence but the one
+  // that the next test is for.
   expect forms_read.size == 25
 }
 
