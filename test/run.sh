@@ -22,3 +22,7 @@ grep -qF 'line 1' err
 
 "$PROGRAM" random a b c d e f g h --steps 20000 > out
 test "$(tail -n 12 out | grep -c ': available, ')" = 8
+
+# Runs that retire nobody play as they always have, seed for seed.
+for seed in $(seq 1 20); do "$PROGRAM" random --steps 300 --seed "$seed"; done > out
+test "$(cksum < out)" = "4022243841 739238"
