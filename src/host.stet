@@ -84,6 +84,12 @@ pub fn Host.receive_crash_notice(edit self, crashed: HostId, run: Run) {
   @peers[crashed].ended_run = max(@peers[crashed].ended_run, run)
 }
 
+pub fn Host.receive_retirement_notice(edit self, retired: HostId) {
+  if @record.is_retired(retired) { return }
+  @record.retire(retired)
+  @owe_reports()
+}
+
 pub fn Host.receive_report(edit self, report: Report) {
   claim if report.updates.size == @peers.size { progress.has_learned(old self, self, report) }
   claim @record.entries.size == old @record.entries.size
@@ -183,7 +189,10 @@ pub fn Host.depends_on(self, other: HostId) -> Bool { other != @id and @record.l
 // short visit during an outage would give everyone one more host to wait for.
 fn Host.should_join(self) -> Bool {
   if @phase is not :returning or @has_joined() { return false }
-  if @peers.any(peer => peer.is_available()) { return true }
+  if any other, peer in @peers { peer.is_available() and not @record.is_retired(other) } {
+    return true
+  }
+
   @record.lists(@id) and every other, peer in @peers { not @depends_on(other) or peer.is_back() }
 }
 
@@ -210,13 +219,23 @@ pub fn Host.become_available(edit self) {
 
 // Only an available host may rule another out, as only it is sure to hold all that the other did.
 pub fn Host.should_mourn(self, other: HostId) -> Bool {
-  @phase is :available and @peers[other].ended_run > @record.entries[other].mourned
+  @phase is :available and @ended_run(other) > @record.entries[other].mourned
+}
+
+// News of a retirement can come from another host, ahead of the crash notice.
+fn Host.ended_run(self, other: HostId) -> Run {
+  entry = @record.entries[other]
+  if entry.is_retired {
+    max(@peers[other].ended_run, entry.joined)
+  } else {
+    @peers[other].ended_run
+  }
 }
 
 pub fn Host.mourn(edit self, other: HostId) {
   proved require @should_mourn(other)
 
-  @record.mourn(other, @peers[other].ended_run)
+  @record.mourn(other, @ended_run(other))
   @owe_reports()
 }
 

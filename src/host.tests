@@ -149,3 +149,24 @@ test "a host's first report carries no posts" {
   ann.restart()
   expect ann.reports_for(1).map(report => report.updates[0].posts.size) == [0]
 }
+
+test "news of a retirement is kept and passed on, and only an available host outlives the retired" {
+  var ann = Host(0, 3), bo = Host(1, 3)
+  bo.restart()
+  bo.receive_retirement_notice(2)
+  bo.restart()
+  expect send(edit bo, edit ann) and bo.record.lists_retired(2)
+
+  talk(edit ann, edit bo)
+  expect bo.phase is :available and bo.record.listed() == [0, 1]
+}
+
+test "a visitor doesn't join on a report from a host that it knows is retired" {
+  var ann = Host(0, 3), bo = Host(1, 3)
+  bo.restart()
+  expect send(edit bo, edit ann) and send(edit ann, edit bo)
+
+  bo.receive_retirement_notice(0)
+  _ = bo.reports_for(0)
+  expect not bo.has_joined()
+}

@@ -47,3 +47,13 @@ test "a reply follows the post that it answers, and ties go by host" {
   expect first.texts() == ["unrelated", "question", "reply"]
   expect second.texts() == first.texts()
 }
+
+test "news of a retirement combines like the rest, and doesn't rule the host out" {
+  var told = Record(2), untold = Record(2)
+  told.retire(1)
+  told.combine(untold.whole())
+  expect untold.is_behind(told.whole())
+
+  untold.combine(told.whole())
+  expect untold == told and told.lists_retired(1) and not told.lists_retired(0)
+}
