@@ -5,6 +5,9 @@
 // that the record lists has stored it. In the same way, a returning host becomes available once
 // every listed host has stored that it joined. That one rule covers both rejoining an open board
 // and reopening a closed one, since the host that went down last is always among those listed.
+//
+// A retired host can't answer, and only its record might show who rejoined and outlived it. So a
+// returning host that lists one asks every remaining host instead.
 import ./progress
 import ./record { HostId, Record, Run, Update }
 import ./rest
@@ -17,12 +20,13 @@ pub data Report { from: HostId, run: Run, is_available: Bool, updates: List<Upda
 
 // What a host has heard of another since it was last switched on.
 pub data Peer {
-  heard_run: Run = 0,           // The peer's latest run that sent a report.
-  combined_run: Run = 0,        // The latest whose report was combined with this host's record.
-  available_run: Run = 0,       // The latest that said, in such a report, that it was available.
-  ended_run: Run = 0,           // The latest that a crash notice named.
-  posts_held: List<Size>,       // How many of each host's posts the peer is known to have.
-  has_confirmed: Bool = false,  // It has stored that this run joined, and sent all its posts.
+  heard_run: Run = 0,              // The peer's latest run that sent a report.
+  combined_run: Run = 0,           // The latest whose report was combined with this host's record.
+  available_run: Run = 0,          // The latest that said, in such a report, that it was available.
+  ended_run: Run = 0,              // The latest that a crash notice named.
+  posts_held: List<Size>,          // How many of each host's posts the peer is known to have.
+  has_confirmed: Bool = false,     // It has stored that this run joined, and sent all its posts.
+  has_fresh_answer: Bool = false,  // It confirmed knowing of every retirement that this host does.
   is_owed_report: Bool = false,
 }
 
@@ -87,7 +91,14 @@ pub fn Host.receive_crash_notice(edit self, crashed: HostId, run: Run) {
 pub fn Host.receive_retirement_notice(edit self, retired: HostId) {
   if @record.is_retired(retired) { return }
   @record.retire(retired)
+  @forget_fresh_answers()
   @owe_reports()
+}
+
+// A peer may have been sent more posts after it answered, by a host that can no longer be asked.
+// Nothing arrives from a retired host, so an answer that knows of the retirement has all of those.
+fn Host.forget_fresh_answers(edit self) {
+  for edit peer in @peers { peer.has_fresh_answer = false }
 }
 
 pub fn Host.receive_report(edit self, report: Report) {
@@ -132,12 +143,16 @@ fn Host.combine(edit self, report: Report) {
   }
 
   if @record.is_behind(report.updates) { @owe_reports() }
+  if @record.lacks_retirements_of(report.updates) { @forget_fresh_answers() }
   @record.combine(report.updates)
 
   edit peer = @peers[report.from]
   peer.combined_run = max(peer.combined_run, report.run)
   if report.is_available { peer.available_run = max(peer.available_run, report.run) }
-  if report.updates[@id].joined == @run { peer.has_confirmed = true }
+  if report.updates[@id].joined == @run {
+    peer.has_confirmed = true
+    if @record.has_no_retirement_beyond(report.updates) { peer.has_fresh_answer = true }
+  }
 }
 
 // Hosts that are off are left out, since they send a report of their own when they return.
@@ -185,12 +200,23 @@ pub fn Host.has_joined(self) -> Bool { @record.entries[@id].joined == @run }
 // Whether the host is one of the others that this one's record lists.
 pub fn Host.depends_on(self, other: HostId) -> Bool { other != @id and @record.lists(other) }
 
+pub fn Host.must_ask_everyone(self) -> Bool {
+  any other in 0..@peers.size { @record.lists_retired(other) }
+}
+
+// Whether the host is one of the others that, as far as this one knows, aren't retired.
+fn Host.can_ask(self, other: HostId) -> Bool { other != @id and not @record.is_retired(other) }
+
 // Joining at once would be just as safe. But a host that has joined could have failed last, so a
 // short visit during an outage would give everyone one more host to wait for.
 fn Host.should_join(self) -> Bool {
   if @phase is not :returning or @has_joined() { return false }
   if any other, peer in @peers { peer.is_available() and not @record.is_retired(other) } {
     return true
+  }
+
+  if @must_ask_everyone() {
+    return every other, peer in @peers { not @can_ask(other) or peer.is_back() }
   }
 
   @record.lists(@id) and every other, peer in @peers { not @depends_on(other) or peer.is_back() }
@@ -202,6 +228,10 @@ pub fn Host.join(edit self) {
 }
 
 pub fn Host.needs_answer(self, other: HostId) -> Bool {
+  if @must_ask_everyone() {
+    return @can_ask(other) and not @peers[other].has_fresh_answer
+  }
+
   @depends_on(other) and not @peers[other].has_confirmed
 }
 
@@ -283,8 +313,16 @@ pub fn Host.report_to(edit self, other: HostId) -> Report {
 
 // The hosts that this one is waiting for, to become available or to acknowledge its next post.
 pub fn Host.awaited(self) -> List<HostId> {
-  // A wait names only other hosts that the record hasn't ruled out.
-  claim every other in result { other < @record.entries.size and @depends_on(other) }
+  // A wait names only other hosts that the record hasn't ruled out, or if a returning host has to
+  // ask everyone, that it doesn't know to be retired.
+  claim every other in result {
+    other < @record.entries.size
+      and if @phase is :returning and @must_ask_everyone() {
+        @can_ask(other)
+      } else {
+        @depends_on(other)
+      }
+  }
 
   // A returning host names someone for as long as it needs an answer, and names everyone who's
   // needed and isn't back.

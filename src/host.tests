@@ -170,3 +170,50 @@ test "a visitor doesn't join on a report from a host that it knows is retired" {
   _ = bo.reports_for(0)
   expect not bo.has_joined()
 }
+
+test "a host that lists a retired one asks even those that it outlived, and copies their posts" {
+  var ann = Host(0, 3), bo = Host(1, 3)
+  ann.receive_crash_notice(1, 1)
+  _ = ann.reports_for(1)
+  bo.take_post("only here")
+  ann.restart()
+  expect ann.awaited() == [2]
+
+  ann.receive_retirement_notice(2)
+  _ = ann.reports_for(2)
+  expect ann.awaited() == [1] and not ann.has_joined()
+
+  bo.restart()
+  talk(edit bo, edit ann)
+  expect ann.phase is :available and ann.record.post_count() == 1
+}
+
+test "an answer isn't fresh if its sender didn't know of a retirement" {
+  var ann = Host(0, 3), bo = Host(1, 3), cy = Host(2, 3)
+  ann.restart()
+  talk(edit ann, edit bo)
+  expect ann.has_joined() and ann.awaited() == [2]
+
+  cy.take_post("reaches bo after its answer")
+  expect send(edit cy, edit bo)
+  ann.receive_retirement_notice(2)
+  expect ann.awaited() == [1] and not ann.may_become_available()
+
+  talk(edit ann, edit bo)
+  expect ann.phase is :available and ann.record.post_count() == 1
+}
+
+test "each new retirement calls for new answers, whoever brings the news" {
+  var ann = Host(0, 5), bo = Host(1, 5), cy = Host(2, 5)
+  for retired in [3, 4] { cy.receive_retirement_notice(retired) }
+  cy.restart()
+  ann.restart()
+  talk(edit ann, edit bo)
+  ann.receive_retirement_notice(4)
+  bo.restart()
+  talk(edit ann, edit bo)
+  expect ann.must_ask_everyone() and not ann.needs_answer(1)
+
+  if each(true, false) { ann.receive_retirement_notice(3) } else { _ = send(edit cy, edit ann) }
+  expect ann.needs_answer(1) and not ann.needs_answer(3)
+}

@@ -155,6 +155,16 @@ pub fn Record.is_behind(self, updates: [Update]) -> Bool {
   any host in 0..@entries.size { @entries[host].is_behind(updates[host]) }
 }
 
+// Whether the updates tell of a retirement that's news to this record.
+pub fn Record.lacks_retirements_of(self, updates: [Update]) -> Bool {
+  any host in 0..@entries.size { updates[host].is_retired and not @is_retired(host) }
+}
+
+// Whether the updates tell of every retirement that this record knows of.
+pub fn Record.has_no_retirement_beyond(self, updates: [Update]) -> Bool {
+  every host in 0..@entries.size { updates[host].is_retired or not @is_retired(host) }
+}
+
 pub fn Record.combine(edit self, updates: [Update]) {
   claim @entries.size == old @entries.size and @entries.size <= updates.size
   claim every host in 0..@entries.size {
