@@ -7,8 +7,9 @@ import ./record { HostId, Run }
 import ./rest
 import ./safety { Fact, History, Survivor }
 
-// A crash notice comes from the network, and says that a run of the packet's `from` has ended.
-pub type Body = report(Report) | crash_notice(Run)
+// A notice comes from the network, and says that a run of the packet's `from` has ended, or that
+// the host is gone for good.
+pub type Body = report(Report) | crash_notice(Run) | retirement_notice
 
 pub data Packet { from: HostId, to: HostId, body: Body }
 
@@ -16,13 +17,15 @@ pub type Cluster {
   pub readonly hosts: List<Host>,
   pub readonly in_flight: List<Packet>,
   pub readonly receipts: List<Receipt>,  // One for each acknowledged post. No host reads these.
+  // Those whose posts no remaining host holds, in the same order.
+  pub readonly lost: List<Receipt>,
   history: ProofOnly<History>,
   survivor: ProofOnly<Survivor>,
 }
-  // Every available host holds every acknowledged post, word for word.
+  // Every available host holds every acknowledged post that isn't lost, word for word.
   claim every host in @hosts {
     if host.phase is :available {
-      every receipt in @receipts { holds(host, receipt) }
+      every receipt in @receipts { holds(host, receipt) or @lost.has(receipt) }
     }
   }
 
@@ -64,6 +67,7 @@ spec fn is_genuine(packet: Packet, hosts: [Host], sent: [Report]) -> Bool {
         and report.run <= hosts[packet.from].run
     }
     :crash_notice(run) => packet.from < hosts.size and run <= safety.ended(hosts[packet.from])
+    :retirement_notice => packet.from < hosts.size and hosts[packet.from].is_retired
   }
 }
 
@@ -80,6 +84,7 @@ pub fn Cluster.new(host_count: Size) -> Cluster {
     hosts: List.filled_by(host_count, id => Host(id, host_count)),
     in_flight: [],
     receipts: [],
+    lost: [],
     history: proof_only(History { sent: [], facts: [] }),
     survivor: proof_only(Survivor { host: 0, run: 1 }),
   }
@@ -112,7 +117,7 @@ pub fn Cluster.switch_off(edit self, id: HostId) {
   }
 }
 
-// The host is told of the crashes that it missed, with the usual delays.
+// The host is told of the crashes and retirements that it missed, with the usual delays.
 pub fn Cluster.switch_on(edit self, id: HostId) {
   claim safety.differ_only_at(old @hosts, @hosts, id) and @hosts[id].phase is :returning
 
@@ -124,13 +129,34 @@ pub fn Cluster.switch_on(edit self, id: HostId) {
     invariant every from in 0..other { gets_notice(@hosts[from], @hosts[id], @in_flight) }
 
     @send_crash_notice(other, id)
+    @send_retirement_notice(other, id)
   }
+}
+
+// Ends a host that's off, along with its disk and the reports that it still has on their way.
+pub fn Cluster.retire(edit self, id: HostId) {
+  @hosts[id].retire()
+  @in_flight.retain(packet => packet.from != id or packet.body is not :report(_))
+  @lost = @receipts.filter(receipt => not survives(receipt, @hosts))
+  for other in 0..@hosts.size { @send_retirement_notice(id, other) }
+}
+
+fn survives(receipt: Receipt, hosts: [Host]) -> Bool {
+  hosts.any(
+    host => not host.is_retired and receipt.position < host.record.entries[receipt.host].posts.size
+  )
 }
 
 fn Cluster.send_crash_notice(edit self, from: HostId, to: HostId) {
   run = latest_ended_run(@hosts[from])
   if run > 0 and from != to and @hosts[to].phase is not :off {
     @in_flight.push(Packet { from, to, body: :crash_notice(run) })
+  }
+}
+
+fn Cluster.send_retirement_notice(edit self, from: HostId, to: HostId) {
+  if @hosts[from].is_retired and @hosts[to].phase is not :off {
+    @in_flight.push(Packet { from, to, body: :retirement_notice })
   }
 }
 
@@ -163,6 +189,7 @@ pub fn Cluster.deliver(edit self, index: Size) {
       proof safety.one_host_changes(old @hosts, @hosts, @history, packet.to)
       proof progress.notice_arrives(old @hosts, @hosts, old @in_flight, @in_flight, packet.to)
     }
+    :retirement_notice => @hosts[packet.to].receive_retirement_notice(packet.from)
   }
 }
 

@@ -17,10 +17,23 @@ fn Cluster.settle(edit self, edit rng: random.Rng) {
 fn Cluster.expect_no_lost_posts(self) {
   for host in @hosts {
     if host.phase is not :available { continue }
-    for receipt in @receipts {
-      expect host.record.entries[receipt.host].posts.get(receipt.position)?.text == receipt.text
-    }
+    for receipt in @receipts { expect has_post(host, receipt) == not @lost.has(receipt) }
   }
+}
+
+fn has_post(host: Host, receipt: Receipt) -> Bool {
+  host.record.entries[receipt.host].posts.get(receipt.position)?.text == receipt.text
+}
+
+fn Cluster.remaining(self) -> List<Host> { @hosts.filter(host => not host.is_retired) }
+
+fn Cluster.retire_someone(edit self, edit rng: random.Rng) {
+  remaining = @remaining().map(host => host.id)
+  if remaining.size == 1 { return }
+  id = remaining[rng.below(remaining.size)]
+  if @hosts[id].phase is not :off { @switch_off(id) }
+  @retire(id)
+  expect @lost == @receipts.filter(receipt => not @remaining().any(host => has_post(host, receipt)))
 }
 
 // Crashes come between any two steps, and a report may die with the run that sent it.
@@ -29,7 +42,7 @@ fn Cluster.take_random_step(edit self, edit rng: random.Rng, calm: Int) {
   phase = @hosts[id].phase
   match rng.below(5 + calm) {
     0 => if phase is not :off { @switch_off(id) }
-    1 | 2 => if phase is :off { @switch_on(id) }
+    1 | 2 => if phase is :off and not @hosts[id].is_retired { @switch_on(id) }
     3 => if phase is :available { @post(id, "post {rng.next()}") }
     4 => if @in_flight.find_where(packet => @is_orphan(packet)) is some(index) { @discard(index) }
     else => if @in_flight.is_empty() or rng.chance(0.5) {
@@ -45,11 +58,12 @@ fn Cluster.is_orphan(self, packet: Packet) -> Bool {
 }
 
 // Runs the check on many clusters, each after its own stretch of random steps.
-fn after_turmoil(check: fn(edit Cluster, edit random.Rng)) {
+fn after_turmoil(retires_hosts: Bool, check: fn(edit Cluster, edit random.Rng)) {
   for seed in 0..600 {
     var rng = random.new(seed), cluster = Cluster(1 + seed % 5)
     calm = 5 << rng.below(5)
     for _ in 0..rng.below(1500) {
+      if retires_hosts and rng.chance(0.002) { cluster.retire_someone(edit rng) }
       cluster.take_random_step(edit rng, calm)
       cluster.expect_no_lost_posts()
     }
@@ -60,17 +74,18 @@ fn after_turmoil(check: fn(edit Cluster, edit random.Rng)) {
 
 test "no acknowledged post is lost, and everyone ends up with the same board" {
   var receipt_count = 0, outage_count = 0
-  after_turmoil((edit cluster, edit rng) => {
+  after_turmoil(each(false, true), (edit cluster, edit rng) => {
     receipt_count += cluster.receipts.size
     if not cluster.is_open() { outage_count += 1 }
-    for id in 0..cluster.hosts.size {
-      if cluster.hosts[id].phase is :off { cluster.switch_on(id) }
+    for host in cluster.remaining() {
+      if host.phase is :off { cluster.switch_on(host.id) }
     }
 
     cluster.settle(edit rng)
-    for host in cluster.hosts {
+    remaining = cluster.remaining()
+    for host in remaining {
       expect host.phase is :available and host.unacknowledged_count() == 0
-      expect host.record.board() == cluster.hosts[0].record.board()
+      expect host.record.board() == remaining[0].record.board()
     }
   })
 
@@ -79,7 +94,7 @@ test "no acknowledged post is lost, and everyone ends up with the same board" {
 }
 
 test "while one host is available, every host that's on becomes so, and posts are acknowledged" {
-  after_turmoil((edit cluster, edit rng) => {
+  after_turmoil(each(false, true), (edit cluster, edit rng) => {
     if not cluster.is_open() { return }
     cluster.settle(edit rng)
     for id in 0..cluster.hosts.size {
@@ -93,8 +108,8 @@ test "while one host is available, every host that's on becomes so, and posts ar
 
 test "a returning host copies even the unacknowledged posts of those that it lists" {
   var return_count = 0
-  after_turmoil((edit cluster, edit rng) => {
-    id = cluster.hosts.find_where(host => host.phase is :off) else return
+  after_turmoil(each(false, true), (edit cluster, edit rng) => {
+    id = cluster.hosts.find_where(host => host.phase is :off and not host.is_retired) else return
     cluster.switch_on(id)
     before = cluster.hosts
     for _ in 0..500 {
@@ -105,6 +120,7 @@ test "a returning host copies even the unacknowledged posts of those that it lis
     return_count += 1
     record = cluster.hosts[id].record
     for other in record.listed() {
+      if cluster.hosts[other].is_retired { continue }
       expect before[other].record.board().all(post => record.board().has(post))
     }
   })
@@ -113,7 +129,7 @@ test "a returning host copies even the unacknowledged posts of those that it lis
 }
 
 test "a host with nothing left to do is waiting exactly when it names someone" {
-  after_turmoil((edit cluster, edit rng) => {
+  after_turmoil(each(false, true), (edit cluster, edit rng) => {
     id = rng.below(cluster.hosts.size)
     cluster.finish_work(id)
     host = cluster.hosts[id]
@@ -125,7 +141,7 @@ test "a host with nothing left to do is waiting exactly when it names someone" {
 
 test "switching on only the hosts that a wait names ends it" {
   var wait_count = 0
-  after_turmoil((edit cluster, edit rng) => {
+  after_turmoil(each(false, true), (edit cluster, edit rng) => {
     cluster.settle(edit rng)
     waiting = cluster.hosts.find_where(host => host.phase is :returning) else return
     wait_count += 1
@@ -142,4 +158,24 @@ test "switching on only the hosts that a wait names ends it" {
   })
 
   expect wait_count > 50
+}
+
+test "nothing that a retired host sent arrives, so a post that only it held is lost" {
+  var rng = random.new(each(1..=5)), cluster = Cluster(2)
+  cluster.switch_off(0)
+  cluster.post(1, "only here")
+  cluster.settle(edit rng)
+  cluster.switch_on(0)
+  cluster.finish_work(0)
+  cluster.deliver(cluster.in_flight.size - 1)
+  cluster.finish_work(1)
+  expect cluster.in_flight.any(
+    packet => packet.body is :report(report) and report.updates[1].posts.size == 1
+  )
+
+  cluster.switch_off(1)
+  cluster.retire(1)
+  cluster.settle(edit rng)
+  expect cluster.lost == [Receipt { host: 1, position: 0, text: "only here" }]
+  expect cluster.is_open() and cluster.hosts[0].record.post_count() == 0
 }

@@ -36,6 +36,7 @@ fn Peer.is_available(self) -> Bool { @available_run > @ended_run }
 
 pub type Host {
   pub readonly id: HostId,
+  pub readonly is_retired: Bool = false,  // It stays off for good.
 
   // These are on disk. Each method stores its change before anything is sent.
   pub readonly run: Run,
@@ -65,7 +66,7 @@ pub fn Host.new(id: HostId, host_count: Size) -> Host {
 pub fn Host.switch_off(edit self) { @phase = :off }
 
 pub fn Host.switch_on(edit self) {
-  require @phase is :off
+  require @phase is :off and not @is_retired
 
   stranger = Peer { posts_held: List.filled(@peers.size, 0), is_owed_report: true }
   @run += 1
@@ -74,6 +75,12 @@ pub fn Host.switch_on(edit self) {
 
   // Whoever was waiting for an answer in the last run saw the host go down.
   @next_to_acknowledge = @record.entries[@id].posts.size
+}
+
+pub fn Host.retire(edit self) {
+  require @phase is :off
+
+  @is_retired = true
 }
 
 // Stores a post, which is acknowledged later.
