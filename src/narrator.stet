@@ -2,7 +2,7 @@
 // have failed last, and who is waited for, come from each host's own record.
 import printf
 import ./cluster { Cluster, has_available_host }
-import ./host { Host }
+import ./host { Host, Receipt }
 import ./record { HostId }
 
 pub type Narrator {
@@ -12,6 +12,9 @@ pub type Narrator {
   // What was last said of each host, so that it isn't repeated until it changes.
   told_records: List<Text?>,
   told_waits: List<Text?>,
+
+  // The lost posts that the user has been told of.
+  pub readonly told_lost: Set<Receipt> = Set(),
 
   // Whether the board is open, as far as the user has been told.
   pub readonly told_open: ProofOnly<Bool> = proof_only(true),
@@ -50,6 +53,18 @@ pub fn Narrator.closed(edit self) {
   @told_open = proof_only(false)
 }
 
+pub fn Narrator.retired(edit self, id: HostId) { @say("{@names[id]} is retired.") }
+
+pub fn Narrator.refused_to_retire_all(edit self) { @say("Refused: no host would be left.") }
+
+pub fn Narrator.tell_losses(edit self, lost: [Receipt]) {
+  for receipt in lost {
+    if @told_lost.has(receipt) { continue }
+    @say("Lost: [{@names[receipt.host]}] {receipt.text}")
+    @told_lost.add(receipt)
+  }
+}
+
 pub fn Narrator.came_back(edit self, host: Host) {
   held = posts(host.record.post_count())
   @say("{@names[host.id]} is back with {held}. Its record lists {@list(host.record.listed())}.")
@@ -64,6 +79,11 @@ pub fn Narrator.reopened(edit self, host: Host, cluster: Cluster) {
   proved require not @told_open and host.phase is :available
 
   @told_open = proof_only(true)
+  @say("{@names[host.id]} reopens the board with {posts(host.record.post_count())}.")
+  if host.must_ask_everyone() {
+    return @say("  {@doubt_of(host)}, so every remaining host has answered.")
+  }
+
   group = host.record.listed()
 
   // A host can get more posts after it has sent its confirmation, and only its own disk shows that.
@@ -76,13 +96,18 @@ pub fn Narrator.reopened(edit self, host: Host, cluster: Cluster) {
     ""
   }
 
-  @say("{@names[host.id]} reopens the board with {posts(host.record.post_count())}.")
   @say("  Only {@list(group)} could have failed last{copies}.")
 
   outlived = host.record.hosts_where(other => not host.record.lists(other))
   if not outlived.is_empty() {
     @say("  The records show that {@list(outlived)} went down earlier.")
   }
+}
+
+// Why a returning host has to ask everyone.
+fn Narrator.doubt_of(self, host: Host) -> Text {
+  retired = host.record.hosts_where(other => host.record.lists_retired(other))
+  "The records can't rule out {@list(retired)}, now retired"
 }
 
 pub fn Narrator.rejoined(edit self, host: Host) {
@@ -98,6 +123,7 @@ pub fn Narrator.acknowledged(edit self, host: Host, text: Str) {
 pub fn Narrator.refused(edit self, host: Host) {
   proved require host.phase is not :available
 
+  if host.is_retired { return @say("Refused: {@names[host.id]} is retired.") }
   state = if host.phase is :off { "is off" } else { "isn't available yet" }
   @say("Refused: {@names[host.id]} {state}.")
 }
@@ -125,11 +151,14 @@ pub fn Narrator.show_status(edit self, cluster: Cluster) {
   }
 
   state = if cluster.is_open() { "open" } else { "closed" }
-  @say("The board is {state}, and has acknowledged {posts(cluster.receipts.size)}.")
-  for host in cluster.hosts {
-    holdings = "{posts(host.record.post_count())}, record lists {@list(host.record.listed())}"
-    @say("{@names[host.id]}: {host.phase}, {holdings}.")
-  }
+  lost = if cluster.lost.is_empty() { "" } else { " ({cluster.lost.size.with_commas()} lost)" }
+  @say("The board is {state}, and has acknowledged {posts(cluster.receipts.size)}{lost}.")
+  for host in cluster.hosts { @say("{@names[host.id]}: {@status_of(host)}.") }
+}
+
+fn Narrator.status_of(self, host: Host) -> Text {
+  if host.is_retired { return "retired" }
+  "{host.phase}, {posts(host.record.post_count())}, record lists {@list(host.record.listed())}"
 }
 
 // Tells of the records and waits that have changed, or with `repeats_waits`, of every wait.
@@ -168,11 +197,16 @@ fn Narrator.wait_of(self, host: Host, cluster: Cluster) -> Text? {
   awaited = host.awaited()
   if awaited.is_empty() { return none }
 
-  named = in_words(awaited.map(id => {
-    state = if cluster.hosts[id].phase is :off { "off" } else { "on, but delayed" }
-    "{@names[id]} ({state})"
-  }))
+  named = in_words(awaited.map(id => "{@names[id]} ({why_awaited(cluster.hosts[id])})"))
+  if host.phase is :available {
+    return "for {named} to store a post, or to be reported down."
+  }
 
-  if host.phase is :returning { return "for {named}, which might hold newer posts." }
-  "for {named} to store a post, or to be reported down."
+  doubt = if host.must_ask_everyone() { " {@doubt_of(host)}." } else { "" }
+  "for {named}, which might hold newer posts.{doubt}"
+}
+
+fn why_awaited(host: Host) -> Text {
+  if host.is_retired { return "retired, notice delayed" }
+  if host.phase is :off { "off" } else { "on, but delayed" }
 }

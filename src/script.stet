@@ -58,6 +58,7 @@ table Command | usage: Str {
   hold        | "hold FROM TO"
   release     | "release FROM TO"
   status      | "status"
+  retire      | "retire HOST..."
 }
 
 fn parse_action(word: Str, rest: Str, names: [Text]) -> Action {
@@ -71,6 +72,7 @@ fn parse_action(word: Str, rest: Str, names: [Text]) -> Action {
   match (command, ids[..]) {
     (:on, [_, ..]) => :on(ids)
     (:off, [_, ..]) => :off(ids)
+    (:retire, [_, ..]) => :retire(ids)
     (:post, [id]) if not text.is_empty() => :post(id, text)
     (:read, [id]) => :read(id)
     (:hold, [from, to]) => :hold(link(from, to))
@@ -93,6 +95,7 @@ pub fn line_for(action: Action, names: [Text]) -> Text {
   match action {
     :on(ids) => "on {ids.map(id => names[id]).join(" ")}"
     :off(ids) => "off {ids.map(id => names[id]).join(" ")}"
+    :retire(ids) => "retire {ids.map(id => names[id]).join(" ")}"
     :post(id, text) => "post {names[id]} {text}"
     :read(id) => "read {names[id]}"
     :hold(held) => "hold {names[held.from]} {names[held.to]}"

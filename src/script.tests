@@ -2,6 +2,7 @@ test "each action reads back as it was written" {
   line = each(
     "on a",
     "off b a",
+    "retire b a",
     "post b two  words # kept",
     "read a",
     "hold a b",
@@ -16,13 +17,14 @@ test "each action reads back as it was written" {
 test "a mistake is reported with its line" {
   (line, message) = each(
     ("on", "expected: on HOST..."),
+    ("retire", "expected: retire HOST..."),
     ("post a", "expected: post HOST TEXT"),
     ("read a b", "expected: read HOST"),
     ("hold a", "expected: hold FROM TO"),
     ("status a", "expected: status"),
     ("release a a", "a link joins two different hosts"),
     ("off a c", "no host is named \"c\""),
-    ("hosts c", "\"hosts\" isn't one of: on, off, post, read, hold, release, status"),
+    ("hosts c", "\"hosts\" isn't one of: on, off, post, read, hold, release, status, retire"),
   )
   expect parse("hosts a b\n\n{line}") fails e and e == Mistake { line_number: 3, message }
 }

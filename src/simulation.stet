@@ -14,6 +14,7 @@ pub data Link { from: HostId, to: HostId }
 pub type Action =
   | on(List<HostId>)
   | off(List<HostId>)
+  | retire(List<HostId>)
   | post(HostId, Text)
   | read(HostId)
   | hold(Link)
@@ -69,6 +70,7 @@ pub fn Simulation.play(edit self, action: Action, max_deliveries: Size? = none) 
       @switch_on(id)
     }
     :off(ids) => @switch_off(ids)
+    :retire(ids) => @retire(ids)
     :post(id, text) => if @admits_users(id) {
       @cluster.post(id, text)
       @finish_work(id)
@@ -88,7 +90,7 @@ pub fn Simulation.play(edit self, action: Action, max_deliveries: Size? = none) 
   }
 
   if action is :status { @narrator.show_status(@cluster) }
-  @narrator.explain(@cluster, repeats_waits: action is :on(_) | :off(_) | :status)
+  @narrator.explain(@cluster, repeats_waits: action is :on(_) | :off(_) | :retire(_) | :status)
   @narrator.take_story()
 }
 
@@ -96,6 +98,7 @@ fn Simulation.switch_on(edit self, id: HostId) {
   claim if are_idle(old @cluster.hosts) { are_idle(@cluster.hosts) }
 
   if @cluster.hosts[id].phase is not :off { return @narrator.already(id, "on") }
+  if @cluster.hosts[id].is_retired { return @narrator.refused(@cluster.hosts[id]) }
   @cluster.switch_on(id)
   @narrator.came_back(@cluster.hosts[id])
   @finish_work(id)
@@ -110,7 +113,7 @@ fn Simulation.switch_off(edit self, ids: [HostId]) {
     invariant if are_idle(old @cluster.hosts) { are_idle(@cluster.hosts) }
 
     if @cluster.hosts[id].phase is :off {
-      @narrator.already(id, "off")
+      @narrator.already(id, if @cluster.hosts[id].is_retired { "retired" } else { "off" })
     } else {
       @narrator.went_off(@cluster.hosts[id])
       @cluster.switch_off(id)
@@ -118,6 +121,24 @@ fn Simulation.switch_off(edit self, ids: [HostId]) {
   }
 
   if was_open and not @cluster.is_open() { @narrator.closed() }
+}
+
+fn Simulation.retire(edit self, ids: [HostId]) {
+  if @cluster.hosts.all(host => host.is_retired or ids.has(host.id)) {
+    return @narrator.refused_to_retire_all()
+  }
+
+  @switch_off(Set.of(ids).keys().filter(id => @cluster.hosts[id].phase is not :off))
+  for id in ids {
+    if @cluster.hosts[id].is_retired {
+      @narrator.already(id, "retired")
+    } else {
+      @cluster.retire(id)
+      @narrator.retired(id)
+    }
+  }
+
+  @narrator.tell_losses(@cluster.lost)
 }
 
 fn Simulation.admits_users(edit self, id: HostId) -> Bool {
