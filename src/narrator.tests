@@ -3,7 +3,9 @@
 import random
 import ./host { Phase }
 import ./record { Record }
-import ./rough_runs { any_action, any_max_deliveries, host_names, interrupting_action }
+import ./rough_runs {
+  any_action_or_retirement, any_max_deliveries, host_names, interrupting_action,
+}
 import ./simulation { Action, Link, Simulation }
 
 // A line with its particulars taken out. `bo copies 2 missing posts from cy.` has the form
@@ -12,8 +14,9 @@ data Sentence { form: Text, groups: List<List<HostId>>, number: Int }
 
 fn take_apart(line: Str) -> Sentence {
   var form = List<Text>(), groups = List<List<HostId>>(), number = 0
-  for token in line.replace(" (off)", "").replace(" (on, but delayed)", "").words() {
+  for token in without_asides(line).words() {
     word = token.trim_chars(punctuation)
+    if word.is_empty() { continue }
     if host_names.find(word) is some(id) {
       if form.last_items(2).join(" ") == "H and" { _ = form.pop() }
       if form.last() != "H" {
@@ -33,6 +36,10 @@ fn take_apart(line: Str) -> Sentence {
   Sentence { form: form.join(" "), groups, number }
 }
 
+fn without_asides(line: Str) -> Text {
+  line.split('(').map(part => part.split(')').last() else "").join("")
+}
+
 const punctuation = ascii_set(",.:\"[]")
 
 // What the reader has been told of one host.
@@ -43,12 +50,16 @@ data Belief {
   running: List<HostId>,
   awaited: List<HostId> = [],
   awaited_off: List<HostId> = [],
+  awaited_retired: List<HostId> = [],
+  not_ruled_out: List<HostId> = [],  // The retired hosts that its wait is blamed on.
 }
 
 type Reader {
   beliefs: List<Belief>,
   is_open: Bool = true,
   acknowledged: List<(HostId, Text)> = [],
+  retired: Set<HostId> = Set(),
+  lost: List<(HostId, Text)> = [],
   last_down: List<HostId> = [],  // The available hosts that the latest `off` took down.
   reopener: HostId = 0,
   reopened_with: Int = 0,  // How many posts it held at that moment.
@@ -95,12 +106,14 @@ fn Reader.read_line(edit self, line: Str, before: [Host], after: Simulation) {
       @last_down = before.filter(host => host.phase is :available).map(host => host.id)
     }
     "H is back with N post Its record lists H" => {
+      expect not @retired.has(id)
       expect phase is :off and number == texts(before[id].record).size
       expect groups[1] == listed(before[id])
       @beliefs[id] = Belief { phase: :returning, post_count: number, running: [] }
     }
     "H copies N missing post from H" => {
       expect phase is :returning and number > 0 and groups[1] != [id]
+      expect not @retired.has(groups[1][0])
       expect not after.held.has(Link { from: groups[1][0], to: id })
       expect texts(hosts[groups[1][0]].record).size >= number
       @beliefs[id].post_count += number
@@ -124,7 +137,10 @@ fn Reader.read_line(edit self, line: Str, before: [Host], after: Simulation) {
         expect subjects.has(other) and posts_among([@reopener, other], hosts).size > @reopened_with
       }
 
-      expect @acknowledged.all(((_, text)) => texts(hosts[@reopener].record).has(text))
+      expect @surviving().all(text => texts(hosts[@reopener].record).has(text))
+    }
+    "The record can't rule out H now retired so every remaining host has answered" => {
+      expect subjects.all(each => @retired.has(each)) and @surviving().size <= @reopened_with
     }
     "The record show that H went down earlier" => {
       expect not @last_down.any(last => subjects.has(last))
@@ -140,22 +156,36 @@ fn Reader.read_line(edit self, line: Str, before: [Host], after: Simulation) {
       expect hosts[subject].phase is :available
       @beliefs[subject].running = groups[1]
     }
-    "H wait for H which might hold newer post" => @read_wait(line, groups, :returning)
+    "H wait for H which might hold newer post"
+      | "H wait for H which might hold newer post The record can't rule out H now retired" =>
+        @read_wait(line, groups, :returning)
     "H wait for H to store a post or to be reported down" => @read_wait(line, groups, :available)
     "H is already on" => expect phase is not :off
-    "H is already off" | "Refused H is off" => expect phase is :off
+    "H is already off" | "Refused H is off" => expect phase is :off and not @retired.has(id)
+    "H is retired" => {
+      expect phase is :off and not @retired.has(id)
+      @retired.add(id)
+    }
+    "H is already retired" | "Refused H is retired" | "H retired" => expect @retired.has(id)
+    "Refused no host would be left" => {}
+    "Lost H N" => @lost.push((id, "{number}"))
     "Refused H isn't available yet" => expect phase is :returning
     "The board is open and has acknowledged N post"
         | "The board is closed and has acknowledged N post" => {
       expect form.contains("open") == @is_open and number == @acknowledged.size
+      expect line.ends_with(" ({@lost.size} lost).") == not @lost.is_empty()
     }
     "N H N" => expect hosts[id].record.entries[id].posts.any(post => post.text == "{number}")
     "There are no post" => {}
     else => {
-      expect form == "H {phase} N post record lists H"
+      expect form == "H {phase} N post record lists H" and not @retired.has(id)
       expect number == texts(hosts[id].record).size and groups[1] == listed(hosts[id])
     }
   }
+}
+
+fn Reader.surviving(self) -> List<Text> {
+  @acknowledged.filter(post => not @lost.has(post)).map(((_, text)) => text)
 }
 
 fn posts_among(ids: [HostId], hosts: [Host]) -> Set<Text> {
@@ -173,12 +203,16 @@ fn Reader.read_wait(edit self, line: Str, groups: [List<HostId>], phase: Phase) 
     expect @beliefs[id].phase == phase
     @beliefs[id].awaited = groups[1]
     @beliefs[id].awaited_off = groups[1].filter(other => line.contains("{host_names[other]} (off)"))
+    @beliefs[id].awaited_retired =
+      groups[1].filter(other => line.contains("{host_names[other]} (retired, notice delayed)"))
+    @beliefs[id].not_ruled_out = groups.get(2) else []
   }
 }
 
 fn Reader.expect_to_know(edit self, cluster: Cluster) {
   expect @is_open == cluster.hosts.any(host => host.phase is :available)
   expect @acknowledged == cluster.receipts.map(receipt => (receipt.host, receipt.text))
+  expect @retired == Set.of(cluster.hosts.filter(host => host.is_retired).map(host => host.id))
   for id, host in cluster.hosts {
     edit belief = @beliefs[id]
     expect belief.phase == host.phase
@@ -187,8 +221,12 @@ fn Reader.expect_to_know(edit self, cluster: Cluster) {
 
     if host.phase is :returning or not belief.pending.is_empty() {
       expect not belief.awaited.is_empty() and belief.awaited == host.awaited()
-      expect belief.awaited_off
-        == belief.awaited.filter(other => cluster.hosts[other].phase is :off)
+      expect belief.awaited_off == belief.awaited.filter(
+        other => cluster.hosts[other].phase is :off and not @retired.has(other)
+      )
+      expect belief.awaited_retired == belief.awaited.filter(other => @retired.has(other))
+      expect belief.not_ruled_out
+        == listed(host).filter(other => host.record.entries[other].is_retired)
     } else {
       belief.awaited = []
     }
@@ -207,21 +245,32 @@ fn expect_full_answer(action: Action, story: Str, before: [Host]) {
       expect shown == before[id].record.board().map(((_, post)) => post.text)
       expect story.contains("There are no posts") == shown.is_empty()
     }
-    :on(ids) => expect story.count(" is back ") + story.count(" is already on") == ids.size
-    :off(ids) => expect story.count(" goes off") + story.count(" is already off") == ids.size
+    :on(ids) => {
+      expect story.count(" is back ") + story.count(" is already on") + story.count(" is retired")
+        == ids.size
+    }
+    :off(ids) => expect story.count(" goes off") + story.count(" is already ") == ids.size
+    :retire(ids) => {
+      is_refused = before.all(host => host.is_retired or ids.has(host.id))
+      expect story.starts_with("  Refused: no host") == is_refused
+      expect story.count(" is retired") + story.count(" is already retired")
+        == if is_refused { 0 } else { ids.size }
+    }
     :status => {
       expect story.count("  The board is ") == 1
       for id in 0..before.size { expect story.count("  {host_names[id]}: ") == 1 }
     }
-    :retire(_) | :post(_, _) | :hold(_) | :release(_) => {}
+    :post(_, _) | :hold(_) | :release(_) => {}
   }
 
-  // A restart is explained by putting each host either among the last or before them.
+  // A restart is explained by putting each host either among the last or before them, unless the
+  // records can't rule out a retired one.
   if sentences.find_where(each => each.form.contains("reopens")) is some(at) {
     reasons = sentences[at + 1..].filter(
       each => each.form.contains("failed last") or each.form.contains("earlier")
     )
-    expect reasons.flat_map(each => each.groups[0]).sorted() == before.map(host => host.id)
+    expect reasons.flat_map(each => each.groups[0]).sorted()
+      == if sentences[at + 1].form.ends_with("answered") { [] } else { before.map(host => host.id) }
   }
 }
 
@@ -234,23 +283,31 @@ fn Reader.follow(edit self, edit simulation: Simulation, action: Action, max_del
   }
 
   // These actions explain every wait, even one that hasn't changed.
-  if action is :on(_) | :off(_) | :status {
+  if action is :on(_) | :off(_) | :retire(_) | :status {
     for edit belief in @beliefs { belief.awaited = [] }
   }
 
+  surviving = @acknowledged.filter(post => not @lost.has(post))
+  told_count = @lost.size
   for line in story.lines() { @read_line(line, before, simulation) }
+
+  // Just the posts that this action left on no remaining disk are reported, as they were
+  // acknowledged.
+  kept = posts_among(before.map(host => host.id).filter(id => not @retired.has(id)), before)
+  expect @lost[told_count..] == surviving.filter(((_, text)) => not kept.has(text))
   @expect_to_know(simulation.cluster)
   expect_full_answer(action, story, before)
 }
 
 test "every explanation is true, and together they tell how things stand" {
+  (retires_hosts, form_count) = each((false, 25), (true, 33))
   var forms_read = Set<Text>()
   for seed in 0..400 {
     count = 1 + seed % 5
     var rng = random.new(seed), simulation = Simulation(host_names[..count], seed)
     var reader = Reader(count)
     for step in 0..80 {
-      action = any_action(edit rng, simulation, step)
+      action = any_action_or_retirement(edit rng, simulation, step, retires_hosts)
       reader.follow(edit simulation, action, any_max_deliveries(edit rng))
     }
 
@@ -259,7 +316,7 @@ test "every explanation is true, and together they tell how things stand" {
 
   // The runs led to a line of the status for each phase, and to every form of sentence but the one
   // that the next test is for.
-  expect forms_read.size == 25
+  expect forms_read.size == form_count
 }
 
 // With one packet for each action, the reader sees every disk just as it was when a line was said.

@@ -24,6 +24,21 @@ pub fn any_action(edit rng: random.Rng, simulation: Simulation, step: Int) -> Ac
   }
 }
 
+// With `retires_hosts`, some actions are retirements, mostly while the board is closed.
+pub fn any_action_or_retirement(
+  edit rng: random.Rng,
+  simulation: Simulation,
+  step: Int,
+  retires_hosts: Bool,
+) -> Action {
+  if retires_hosts and rng.chance(if simulation.cluster.is_open() { 0.01 } else { 0.06 }) {
+    count = simulation.cluster.hosts.size
+    return :retire(List.filled_by(rng.between(1, 2), _ => rng.below(count)))
+  }
+
+  any_action(edit rng, simulation, step)
+}
+
 pub fn any_max_deliveries(edit rng: random.Rng) -> Size? {
   if rng.chance(0.3) { rng.below(12) } else { none }
 }

@@ -1,5 +1,5 @@
 import ./host { Host }
-import ./rough_runs { any_action, any_max_deliveries, host_names }
+import ./rough_runs { any_action_or_retirement, any_max_deliveries, host_names }
 
 const names: List<Text> = ["ann", "bo", "cy", "dee"]
 const ann = 0
@@ -107,11 +107,13 @@ test "an action that's cut short delivers just so many packets" {
 }
 
 // Runs the check on many simulations, each after a rough run, once all its links are released.
-fn after_held_links(check: fn(edit Simulation)) {
-  for seed in 0..600 {
+fn after_held_links(retires_hosts: Bool, check: fn(edit Simulation)) {
+  // Retiring ends many waits, so it takes more runs to meet enough of them.
+  for seed in 0..if retires_hosts { 2000 } else { 600 } {
     var rng = random.new(seed), simulation = Simulation(host_names[..2 + seed % 4], seed)
     for step in 0..rng.between(1, 40) {
-      _ = simulation.play(any_action(edit rng, simulation, step), any_max_deliveries(edit rng))
+      action = any_action_or_retirement(edit rng, simulation, step, retires_hosts)
+      _ = simulation.play(action, any_max_deliveries(edit rng))
     }
 
     for link in simulation.held.keys() { _ = simulation.play(:release(link)) }
@@ -129,7 +131,7 @@ fn is_up_to_date(host: Host, other: Host) -> Bool {
 
 test "once its links are released, an open board leaves nobody waiting" {
   var open_count = 0
-  after_held_links((edit simulation) => {
+  after_held_links(each(false, true), (edit simulation) => {
     hosts = simulation.cluster.hosts
     available = hosts.first_where(host => host.phase is :available) else return
     open_count += 1
@@ -141,12 +143,13 @@ test "once its links are released, an open board leaves nobody waiting" {
 
 test "once its links are released, switching on the hosts that a wait names ends it" {
   var wait_count = 0
-  after_held_links((edit simulation) => {
+  after_held_links(each(false, true), (edit simulation) => {
     waiting = simulation.cluster.hosts.find_where(host => host.phase is :returning) else return
     wait_count += 1
     while simulation.cluster.hosts[waiting].phase is :returning {
       named = simulation.cluster.hosts[waiting].awaited()
       expect not named.is_empty() and named.all(id => simulation.cluster.hosts[id].phase is :off)
+      expect not named.any(id => simulation.cluster.hosts[id].is_retired)
       _ = simulation.play(:on(named))
     }
   })
@@ -156,11 +159,14 @@ test "once its links are released, switching on the hosts that a wait names ends
 
 fn board_texts(host: Host) -> List<Text> { host.record.board().map(((_, post)) => post.text) }
 
-test "a post is shown after all that its host held when it was written" (seed: Int) {
+test "a post is shown after all that its host held when it was written" (
+  seed: Int,
+  retires_hosts: Bool,
+) {
   var rng = random.new(seed), simulation = Simulation(names, seed)
   var held_when_written = Map<Text, List<Text>>()
   for step in 0..100 {
-    action = any_action(edit rng, simulation, step)
+    action = any_action_or_retirement(edit rng, simulation, step, retires_hosts)
     if action is :post(id, text) {
       held_when_written[text] = board_texts(simulation.cluster.hosts[id])
     }
