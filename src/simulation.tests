@@ -183,13 +183,43 @@ test "a post is shown after all that its host held when it was written" (
 }
 
 // A model of a board whose messages all arrive between one action and the next. It knows the truth,
-// and keeps no records: whoever went down last has to come back.
-type Model { on: Set<HostId>, last_group: Set<HostId>, texts: List<Text> = [] }
+// and keeps no records: whoever went down last has to come back, or if one of them is retired,
+// everyone who remains.
+type Model {
+  remaining: Set<HostId>,
+  on: Set<HostId>,
+  last_group: Set<HostId>,
+  texts: List<Text> = [],
+  holders: Map<Text, Set<HostId>> = Map(),
+}
 
-fn Model.is_open(self) -> Bool { @on.has_all(@last_group) }
+fn Model.needed(self) -> Set<HostId> {
+  if @remaining.has_all(@last_group) { @last_group } else { @remaining }
+}
 
+fn Model.is_open(self) -> Bool { @on.has_all(@needed()) }
+
+fn Model.surviving(self) -> List<Text> { @texts.filter(text => @holders[text].has_any(@remaining)) }
+
+fn Model.post(edit self, text: Text) {
+  @texts.push(text)
+  @holders[text] = @on
+}
+
+// Hosts that are on together copy each other's posts, even during an outage.
 fn Model.switch_on(edit self, ids: [HostId]) {
-  @on.extend(ids)
+  @on.extend(ids.filter(id => @remaining.has(id)))
+  for text in @texts {
+    if @holders[text].has_any(@on) { @holders[text] = @holders[text].union(@on) }
+  }
+
+  if @is_open() { @last_group = @on }
+}
+
+fn Model.retire(edit self, ids: [HostId]) {
+  if Set.of(ids).has_all(@remaining) { return }
+  @switch_off(ids)
+  @remaining.retain(id => not ids.has(id))
   if @is_open() { @last_group = @on }
 }
 
@@ -203,12 +233,25 @@ fn some_hosts(edit rng: random.Rng) -> List<HostId> {
   rng.sample<HostId>([ann, bo, cy, dee], rng.between(1, 3))
 }
 
-test "the board is open exactly when all who went down last are back" (seed: Int) {
+test "the board is open exactly when all who went down last are back" (
+  seed: Int,
+  retires_hosts: Bool,
+) {
   var rng = random.new(seed), simulation = Simulation(names, seed)
-  var model = Model { on: Set.of([ann, bo, cy, dee]), last_group: Set.of([ann, bo, cy, dee]) }
+  everyone: Set<HostId> = Set.of([ann, bo, cy, dee])
+  var model = Model { remaining: everyone, on: everyone, last_group: everyone }
   for step in 0..60 {
     ids = some_hosts(edit rng)
     match rng.below(3) {
+      _ if retires_hosts and rng.chance(0.05) => {
+        had = model.surviving()
+        model.retire(ids)
+        losses = simulation.play(:retire(ids))
+          .lines()
+          .filter(line => line.starts_with("  Lost: "))
+          .map(line => "{line.cut_last(' ').1 else ""}")
+        expect losses == had.filter(text => not model.surviving().has(text))
+      }
       0 => {
         model.switch_on(ids)
         _ = simulation.play(:on(ids))
@@ -218,7 +261,7 @@ test "the board is open exactly when all who went down last are back" (seed: Int
         _ = simulation.play(:off(ids))
       }
       else => {
-        if model.is_open() and model.on.has(ids[0]) { model.texts.push("{step}") }
+        if model.is_open() and model.on.has(ids[0]) { model.post("{step}") }
         _ = simulation.play(:post(ids[0], "{step}"))
       }
     }
@@ -229,14 +272,81 @@ test "the board is open exactly when all who went down last are back" (seed: Int
         expect host.phase is :off
       } else if model.is_open() {
         expect host.phase is :available
-        expect host.record.board().map(((_, post)) => post.text) == model.texts
+        expect host.record.board().map(((_, post)) => post.text) == model.surviving()
       } else {
         expect host.phase is :returning
         expect not host.awaited().is_empty() and not host.awaited().any(id => model.on.has(id))
         if model.on.has_any(model.last_group) {
-          expect Set.of(host.awaited()) == model.last_group.difference(model.on)
+          expect Set.of(host.awaited()) == model.needed().difference(model.on)
         }
       }
     }
   }
+}
+
+test "a post that reaches a host after its answer is copied before the board reopens" {
+  var simulation = Simulation(names[..3], each(1..=20))
+  (to_ann, to_bo, late) =
+    (Link { from: cy, to: ann }, Link { from: cy, to: bo }, Link { from: bo, to: ann })
+  for action in [
+    Action.off([ann, bo]),
+    :post(cy, "late"),
+    :hold(to_ann),
+    :hold(to_bo),
+    :on([ann, bo]),
+  ] {
+    _ = simulation.play(action)
+  }
+
+  for action in [Action.hold(late), :release(to_bo)] { _ = simulation.play(action) }
+  expect not simulation.play(:retire([cy])).contains("Lost")
+  _ = simulation.play(:release(to_ann))
+  expect simulation.cluster.hosts[ann].awaited() == [bo]
+  expect simulation.play(:release(late)).starts_with("  ann copies 1 missing post from bo.\n")
+  expect board_texts(simulation.cluster.hosts[ann]) == ["late"] and simulation.cluster.is_open()
+}
+
+test "losses are told once, in the order acknowledged, whichever host is named first" {
+  var simulation = after([:off([ann, dee]), :post(cy, "a"), :off([bo]), :post(cy, "b"), :on([bo])])
+  for action in [Action.post(bo, "c"), :off([bo]), :post(cy, "d")] { _ = simulation.play(action) }
+  expect simulation.play(:retire([cy, bo, cy])) == """
+      cy goes off.
+      No host is available, so the board is closed.
+      cy is retired.
+      bo is retired.
+      cy is already retired.
+      Lost: [cy] a
+      Lost: [cy] b
+      Lost: [bo] c
+      Lost: [cy] d
+
+    """
+  expect simulation.play(:retire([dee])) == "  dee is retired.\n"
+}
+
+test "a post waits for a retired host until its notice comes, or another host brings the news" {
+  link = Link { from: cy, to: ann }
+  var simulation = after([:off([bo, dee]), :hold(link), :retire([cy])])
+  expect simulation.play(:post(ann, "hi"))
+    == "  ann waits for cy (retired, notice delayed) to store a post, or to be reported down.\n"
+  expect simulation.play(each(Action.release(link), :on([bo])))
+    .contains("  ann acknowledges \"hi\"")
+}
+
+test "a short visit adds nobody to wait for, even if the visitor lists a retired host" {
+  var simulation = after([:off([ann]), :retire([dee]), :off([bo, cy])])
+  expect simulation.play(:on([ann])).ends_with("The records can't rule out dee, now retired.\n")
+  expect simulation.play(:on([bo]))
+    .ends_with("  ann and bo wait for cy (off), which might hold newer posts.\n")
+
+  _ = simulation.play(:off([ann]))
+  expect simulation.play(:on([cy])).contains("  Only bo and cy could have failed last, and")
+}
+
+test "a refused retirement switches nobody off, and is followed by the waits" {
+  var simulation = after([:off([ann]), :retire([cy, dee]), :off([bo]), :on([ann])])
+  before = simulation.cluster.hosts
+  expect simulation.play(:retire([ann, bo]))
+    .starts_with("  Refused: no host would be left.\n  ann waits for bo (off), which")
+  expect simulation.cluster.hosts == before
 }
