@@ -16,3 +16,16 @@ test "a random run has outages, posts, held links and actions that are cut short
   // Every action changed something.
   expect not story.contains("Refused") and not story.contains("already")
 }
+
+test "retirements are drawn from the whole run, one from each part of it" {
+  var rng = random.new(1), drawn = Set<Int>()
+  for _ in 0..200 {
+    [first, second, third] = choose_retirement_steps(edit rng, 10, 3) else panic("three are drawn")
+    expect 1 <= first <= 3 < second <= 6 < third <= 10
+    drawn.extend([first, second, third])
+  }
+
+  expect drawn.size == 10
+  expect choose_retirement_steps(edit rng, 2, 3) == [1, 2]
+  expect choose_retirement_steps(edit rng, 0, 3).is_empty()
+}

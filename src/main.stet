@@ -23,6 +23,7 @@ data RunOptions { file: cli.File? }
 data RandomOptions {
   hosts: List<Text> = ["ann", "bo", "cy", "dee"],
   steps: Size = 40,  // how many actions to take
+  retire: Size = 0,  // retire up to this many hosts along the way
 }
 
 Options is cli.Cli { command as "COMMAND" }
@@ -46,12 +47,21 @@ fn run_script(file: cli.File?, seed: Int) -> u8 {
   0
 }
 
-fn run_random(names: [Text], steps: Size, seed: Int) -> u8 {
+fn run_random(names: [Text], steps: Size, max_retired: Size, seed: Int) -> u8 {
   if script.objection_to(names) is some(message) { return refuse(message) }
+  if max_retired >= names.size {
+    return refuse("--retire has to be less than the number of hosts")
+  }
 
   var simulation = Simulation(names, seed), rng = random.stream(seed, 1)
+  retirement_steps = chance.choose_retirement_steps(edit rng, steps, max_retired)
   for step in 1..=steps {
-    action = chance.choose_action(edit rng, simulation, step)
+    action = if retirement_steps.has(step) {
+      chance.choose_retirement(edit rng, simulation)
+    } else {
+      chance.choose_action(edit rng, simulation, step)
+    }
+
     max_deliveries = chance.choose_max_deliveries(edit rng, names.size)
     print_step(action, names, simulation.play(action, max_deliveries))
   }
@@ -69,6 +79,6 @@ fn main() -> u8 {
   options = cli.read<Options>("lastdown") catch e { return cli.report(e) }
   match options.command {
     :run(run) => run_script(run.file, options.seed)
-    :random(run) => run_random(run.hosts, run.steps, options.seed)
+    :random(run) => run_random(run.hosts, run.steps, run.retire, options.seed)
   }
 }

@@ -114,6 +114,31 @@ test "a random run takes as many steps as it's asked to, and its seed chooses th
   })
 }
 
+test "a random run retires as many hosts as it's asked to, and ends with the rest available"
+    with scenarios {
+  with_tool(() => {
+    count = each(0..=3)
+    for seed in 1..=10 {
+      command = "random --steps 60 --retire {count} --seed {seed}"
+      result = run_command(command)
+      expect result.exit_code == 0 and result == run_command(command)
+      expect not result.stdout.contains("Refused") and not result.stdout.contains("already")
+
+      (_, status) = result.stdout.cut_text("> status\n")
+      expect status is some(lines)
+        and lines.count(": retired.") == count
+        and lines.count(": available, ") == 4 - count
+    }
+  })
+}
+
+test "a random run refuses to retire all its hosts, or a number that isn't whole" with scenarios {
+  with_tool(() => {
+    result = run_command("random ann bo --retire {each("2", "3", "-1", "0.5", "x", "")}")
+    expect result.exit_code == 2 and result.stdout == "" and result.stderr.contains("--retire")
+  })
+}
+
 test "a random run refuses bad options" with scenarios {
   with_tool(() => {
     result = run_command(each("random a a", "random --steps -1", "random --seed x"))

@@ -23,6 +23,15 @@ grep -qF 'line 1' err
 "$PROGRAM" random a b c d e f g h --steps 20000 > out
 test "$(tail -n 12 out | grep -c ': available, ')" = 8
 
+"$PROGRAM" random a b c d e f g h --steps 20000 --retire 5 > out
+test "$(tail -n 12 out | grep -c ': available, ')" = 3
+
+# Retiring the sole survivor loses its 10,000 posts, and keeps the others.
+sed 's/^on cy$/retire cy/' long | "$PROGRAM" run > out
+sed -n -e 's/^  [0-9]*\. \[ann\] number //p' out > told
+sed -n 's/^  Lost: \[cy\] number //p' out >> told
+diff expected told
+
 # Runs that retire nobody play as they always have, seed for seed.
 for seed in $(seq 1 20); do "$PROGRAM" random --steps 300 --seed "$seed"; done > out
 test "$(cksum < out)" = "4022243841 739238"
