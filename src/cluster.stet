@@ -189,7 +189,7 @@ pub fn Cluster.deliver(edit self, index: Size) {
       proof safety.one_host_changes(old @hosts, @hosts, @history, packet.to)
       proof progress.notice_arrives(old @hosts, @hosts, old @in_flight, @in_flight, packet.to)
     }
-    :retirement_notice => @hosts[packet.to].receive_retirement_notice(packet.from)
+    :retirement_notice => @hosts[packet.to].hear_of_retirements([packet.from])
   }
 }
 

@@ -16,7 +16,13 @@ import ./safety
 pub type Phase = off | returning | available
 
 // The only message that hosts send.
-pub data Report { from: HostId, run: Run, is_available: Bool, updates: List<Update> }
+pub data Report {
+  from: HostId,
+  run: Run,
+  is_available: Bool,
+  updates: List<Update>,
+  retired: List<HostId>,
+}
 
 // What a host has heard of another since it was last switched on.
 pub data Peer {
@@ -95,16 +101,15 @@ pub fn Host.receive_crash_notice(edit self, crashed: HostId, run: Run) {
   @peers[crashed].ended_run = max(@peers[crashed].ended_run, run)
 }
 
-pub fn Host.receive_retirement_notice(edit self, retired: HostId) {
-  if @record.is_retired(retired) { return }
+// The news may come in a notice or in a report.
+pub fn Host.hear_of_retirements(edit self, retired: [HostId]) {
+  if retired.all(other => @record.is_retired(other)) { return }
   @record.retire(retired)
-  @forget_fresh_answers()
   @owe_reports()
-}
 
-// A peer may have been sent more posts after it answered, by a host that can no longer be asked.
-// Nothing arrives from a retired host, so an answer that knows of the retirement has all of those.
-fn Host.forget_fresh_answers(edit self) {
+  // A peer may have been sent more posts after it answered, by a host that can no longer be asked.
+  // Nothing arrives from a retired host, so an answer that knows of the retirement has all of
+  // those.
   for edit peer in @peers { peer.has_fresh_answer = false }
 }
 
@@ -150,15 +155,15 @@ fn Host.combine(edit self, report: Report) {
   }
 
   if @record.is_behind(report.updates) { @owe_reports() }
-  if @record.lacks_retirements_of(report.updates) { @forget_fresh_answers() }
   @record.combine(report.updates)
+  @hear_of_retirements(report.retired)
 
   edit peer = @peers[report.from]
   peer.combined_run = max(peer.combined_run, report.run)
   if report.is_available { peer.available_run = max(peer.available_run, report.run) }
   if report.updates[@id].joined == @run {
     peer.has_confirmed = true
-    if @record.has_no_retirement_beyond(report.updates) { peer.has_fresh_answer = true }
+    if @record.retired.all(other => report.retired.has(other)) { peer.has_fresh_answer = true }
   }
 }
 
@@ -207,9 +212,8 @@ pub fn Host.has_joined(self) -> Bool { @record.entries[@id].joined == @run }
 // Whether the host is one of the others that this one's record lists.
 pub fn Host.depends_on(self, other: HostId) -> Bool { other != @id and @record.lists(other) }
 
-pub fn Host.must_ask_everyone(self) -> Bool {
-  any other in 0..@peers.size { @record.lists_retired(other) }
-}
+// A retired host stays listed until an available host outlives it.
+pub fn Host.must_ask_everyone(self) -> Bool { @record.retired.any(other => @record.lists(other)) }
 
 // Whether the host is one of the others that, as far as this one knows, aren't retired.
 fn Host.can_ask(self, other: HostId) -> Bool { other != @id and not @record.is_retired(other) }
@@ -261,12 +265,8 @@ pub fn Host.should_mourn(self, other: HostId) -> Bool {
 
 // News of a retirement can come from another host, ahead of the crash notice.
 fn Host.ended_run(self, other: HostId) -> Run {
-  entry = @record.entries[other]
-  if entry.is_retired {
-    max(@peers[other].ended_run, entry.joined)
-  } else {
-    @peers[other].ended_run
-  }
+  noticed = @peers[other].ended_run
+  if @record.is_retired(other) { max(noticed, @record.entries[other].joined) } else { noticed }
 }
 
 pub fn Host.mourn(edit self, other: HostId) {
@@ -315,7 +315,13 @@ pub fn Host.report_to(edit self, other: HostId) -> Report {
     @record.updates(@record.entries.map(entry => entry.posts.size))
   }
 
-  Report { from: @id, run: @run, is_available: @phase is :available, updates }
+  Report {
+    from: @id,
+    run: @run,
+    is_available: @phase is :available,
+    updates,
+    retired: @record.retired,
+  }
 }
 
 // The hosts that this one is waiting for, to become available or to acknowledge its next post.

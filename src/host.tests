@@ -153,9 +153,9 @@ test "a host's first report carries no posts" {
 test "news of a retirement is kept and passed on, and only an available host outlives the retired" {
   var ann = Host(0, 3), bo = Host(1, 3)
   bo.restart()
-  bo.receive_retirement_notice(2)
+  bo.hear_of_retirements([2])
   bo.restart()
-  expect send(edit bo, edit ann) and bo.record.lists_retired(2)
+  expect send(edit bo, edit ann) and bo.record.is_retired(2) and bo.record.lists(2)
 
   talk(edit ann, edit bo)
   expect bo.phase is :available and bo.record.listed() == [0, 1]
@@ -166,7 +166,7 @@ test "a visitor doesn't join on a report from a host that it knows is retired" {
   bo.restart()
   expect send(edit bo, edit ann) and send(edit ann, edit bo)
 
-  bo.receive_retirement_notice(0)
+  bo.hear_of_retirements([0])
   _ = bo.reports_for(0)
   expect not bo.has_joined()
 }
@@ -179,7 +179,7 @@ test "a host that lists a retired one asks even those that it outlived, and copi
   ann.restart()
   expect ann.awaited() == [2]
 
-  ann.receive_retirement_notice(2)
+  ann.hear_of_retirements([2])
   _ = ann.reports_for(2)
   expect ann.awaited() == [1] and not ann.has_joined()
 
@@ -196,7 +196,7 @@ test "an answer isn't fresh if its sender didn't know of a retirement" {
 
   cy.take_post("reaches bo after its answer")
   expect send(edit cy, edit bo)
-  ann.receive_retirement_notice(2)
+  ann.hear_of_retirements([2])
   expect ann.awaited() == [1] and not ann.may_become_available()
 
   talk(edit ann, edit bo)
@@ -205,15 +205,15 @@ test "an answer isn't fresh if its sender didn't know of a retirement" {
 
 test "each new retirement calls for new answers, whoever brings the news" {
   var ann = Host(0, 5), bo = Host(1, 5), cy = Host(2, 5)
-  for retired in [3, 4] { cy.receive_retirement_notice(retired) }
+  cy.hear_of_retirements([3, 4])
   cy.restart()
   ann.restart()
   talk(edit ann, edit bo)
-  ann.receive_retirement_notice(4)
+  ann.hear_of_retirements([4])
   bo.restart()
   talk(edit ann, edit bo)
   expect ann.must_ask_everyone() and not ann.needs_answer(1)
 
-  if each(true, false) { ann.receive_retirement_notice(3) } else { _ = send(edit cy, edit ann) }
+  if each(true, false) { ann.hear_of_retirements([3]) } else { _ = send(edit cy, edit ann) }
   expect ann.needs_answer(1) and not ann.needs_answer(3)
 }

@@ -225,8 +225,7 @@ fn Reader.expect_to_know(edit self, cluster: Cluster) {
         other => cluster.hosts[other].phase is :off and not @retired.has(other)
       )
       expect belief.awaited_retired == belief.awaited.filter(other => @retired.has(other))
-      expect belief.not_ruled_out
-        == listed(host).filter(other => host.record.entries[other].is_retired)
+      expect belief.not_ruled_out == listed(host).filter(other => host.record.retired.has(other))
     } else {
       belief.awaited = []
     }

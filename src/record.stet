@@ -17,14 +17,13 @@ pub data Post {
 
 // What a record says about one host.
 pub data Entry {
-  joined: Run = 1,           // Its latest run that asked to serve the board.
-  mourned: Run = 0,          // Its latest run that an available host has outlived.
-  is_retired: Bool = false,  // It's gone for good, along with its disk.
-  posts: List<Post> = [],    // The posts that were written there, oldest first.
+  joined: Run = 1,         // Its latest run that asked to serve the board.
+  mourned: Run = 0,        // Its latest run that an available host has outlived.
+  posts: List<Post> = [],  // The posts that were written there, oldest first.
 }
 
 // An entry as it's sent to another host, which is thought to have the first `skipped` posts.
-pub data Update { joined: Run, mourned: Run, is_retired: Bool, skipped: Size, posts: List<Post> }
+pub data Update { joined: Run, mourned: Run, skipped: Size, posts: List<Post> }
 
 pub fn Update.post_count(self) -> Size { @skipped + @posts.size }
 
@@ -32,7 +31,6 @@ pub fn Update.post_count(self) -> Size { @skipped + @posts.size }
 pub spec fn Update.describes(self, entry: Entry) -> Bool {
   @joined == entry.joined
     and @mourned == entry.mourned
-    and @is_retired == entry.is_retired
     and @skipped + @posts.size == entry.posts.size
     and every at in 0..@posts.size { @posts[at] == entry.posts[@skipped + at] }
 }
@@ -41,7 +39,6 @@ pub spec fn Update.describes(self, entry: Entry) -> Bool {
 pub spec fn Entry.is_combination(self, before: Entry, update: Update) -> Bool {
   @joined == max(before.joined, update.joined)
     and @mourned == max(before.mourned, update.mourned)
-    and @is_retired == (before.is_retired or update.is_retired)
     and update.skipped <= before.posts.size
     and @posts.size == max(before.posts.size, update.skipped + update.posts.size)
     and every at in 0..@posts.size {
@@ -54,20 +51,11 @@ fn Entry.update(self, already_held: Size) -> Update {
   claim result.describes(self) and result.skipped <= already_held
 
   skipped = min(already_held, @posts.size)
-  Update {
-    joined: @joined,
-    mourned: @mourned,
-    is_retired: @is_retired,
-    skipped,
-    posts: @posts[skipped..],
-  }
+  Update { joined: @joined, mourned: @mourned, skipped, posts: @posts[skipped..] }
 }
 
 fn Entry.is_behind(self, update: Update) -> Bool {
-  @joined < update.joined
-    or @mourned < update.mourned
-    or (update.is_retired and not @is_retired)
-    or @posts.size < update.post_count()
+  @joined < update.joined or @mourned < update.mourned or @posts.size < update.post_count()
 }
 
 fn Entry.combine(edit self, update: Update) {
@@ -76,12 +64,14 @@ fn Entry.combine(edit self, update: Update) {
 
   @joined = max(@joined, update.joined)
   @mourned = max(@mourned, update.mourned)
-  @is_retired = @is_retired or update.is_retired
   overlap = @posts.size - update.skipped
   if overlap < update.posts.size { @posts.extend(update.posts[overlap..]) }
 }
 
-pub type Record { pub readonly entries: List<Entry> }
+pub type Record {
+  pub readonly entries: List<Entry>,
+  pub readonly retired: List<HostId> = [],  // The hosts that are known to be gone for good.
+}
 
 // The record of a new board, where every host is in its first run.
 pub fn Record.new(host_count: Size) -> Record {
@@ -94,10 +84,7 @@ pub fn Record.lists(self, host: HostId) -> Bool { @entries[host].joined > @entri
 
 pub fn Record.listed(self) -> List<HostId> { @hosts_where(host => @lists(host)) }
 
-pub fn Record.is_retired(self, host: HostId) -> Bool { @entries[host].is_retired }
-
-// A retired host stays listed until an available host outlives it.
-pub fn Record.lists_retired(self, host: HostId) -> Bool { @is_retired(host) and @lists(host) }
+pub fn Record.is_retired(self, host: HostId) -> Bool { @retired.has(host) }
 
 pub fn Record.hosts_where(self, is_wanted: fn(HostId) -> Bool) -> List<HostId> {
   var hosts = List<HostId>()
@@ -119,7 +106,9 @@ pub fn Record.join(edit self, host: HostId, run: Run) { @entries[host].joined = 
 
 pub fn Record.mourn(edit self, host: HostId, run: Run) { @entries[host].mourned = run }
 
-pub fn Record.retire(edit self, host: HostId) { @entries[host].is_retired = true }
+pub fn Record.retire(edit self, hosts: [HostId]) {
+  for host in hosts { @retired.push_unique(host) }
+}
 
 pub fn Record.add_post(edit self, host: HostId, text: Str) {
   stamp = @post_count()
@@ -148,21 +137,10 @@ pub fn Record.is_behind(self, updates: [Update]) -> Bool {
     host < updates.size
       and updates[host].joined <= entry.joined
       and updates[host].mourned <= entry.mourned
-      and (entry.is_retired or not updates[host].is_retired)
       and updates[host].skipped + updates[host].posts.size <= entry.posts.size
   }
 
   any host in 0..@entries.size { @entries[host].is_behind(updates[host]) }
-}
-
-// Whether the updates tell of a retirement that's news to this record.
-pub fn Record.lacks_retirements_of(self, updates: [Update]) -> Bool {
-  any host in 0..@entries.size { updates[host].is_retired and not @is_retired(host) }
-}
-
-// Whether the updates tell of every retirement that this record knows of.
-pub fn Record.has_no_retirement_beyond(self, updates: [Update]) -> Bool {
-  every host in 0..@entries.size { updates[host].is_retired or not @is_retired(host) }
 }
 
 pub fn Record.combine(edit self, updates: [Update]) {

@@ -48,12 +48,9 @@ test "a reply follows the post that it answers, and ties go by host" {
   expect second.texts() == first.texts()
 }
 
-test "news of a retirement combines like the rest, and doesn't rule the host out" {
-  var told = Record(2), untold = Record(2)
-  told.retire(1)
-  told.combine(untold.whole())
-  expect untold.is_behind(told.whole())
-
-  untold.combine(told.whole())
-  expect untold == told and told.lists_retired(1) and not told.lists_retired(0)
+test "news of a retirement is kept once, and doesn't rule the host out" {
+  var record = Record(3)
+  record.retire([1])
+  record.retire([2, 1])
+  expect record.retired == [1, 2] and record.listed() == [0, 1, 2]
 }
