@@ -2,9 +2,10 @@
 // which comes next, so a packet can be delayed for any time and a host can go off at any moment.
 import ./copies
 import ./host { Duty, Host, Receipt, Report }
-import ./progress { gets_notice, notices_flow, reports_flow }
+import ./progress { gets_notice, gets_retirement_notice, notices_flow, reports_flow }
 import ./record { HostId, Run }
 import ./rest
+import ./retirement
 import ./safety { Fact, History, Survivor }
 
 // A notice comes from the network, and says that a run of the packet's `from` has ended, or that
@@ -29,10 +30,24 @@ pub type Cluster {
     }
   }
 
+  // A post is lost just when no remaining host holds it, and only a retirement can bring that
+  // about.
+  claim every receipt in @receipts { @lost.has(receipt) == not is_kept(receipt, @hosts) }
+  claim every receipt in @lost { @receipts.has(receipt) }
+  claim every method except [retire] {
+    @lost == old @lost and are_retired_alike(old @hosts, @hosts)
+  }
+
+  // A retired host stays off, and nothing that it sent is still on its way.
+  claim every host in @hosts { host.phase is :off or not host.is_retired }
+  claim every packet in @in_flight {
+    packet.from < @hosts.size and not (packet.body is :report(_) and @hosts[packet.from].is_retired)
+  }
+
   // An acknowledgment is never taken back.
   claim every method { (old @receipts).is_prefix_of(@receipts) }
 
-  // Every host that's on is told of every crash, unless `discard` drops the notice.
+  // Every host that's on is told of every crash and retirement, unless `discard` drops the notice.
   claim every method except [discard] {
     if notices_flow(old @hosts, old @in_flight) { notices_flow(@hosts, @in_flight) }
   }
@@ -58,6 +73,15 @@ spec fn holds(host: Host, receipt: Receipt) -> Bool {
   receipt.position < posts.size and posts[receipt.position].text == receipt.text
 }
 
+spec fn is_kept(receipt: Receipt, hosts: [Host]) -> Bool {
+  any host in hosts { not host.is_retired and holds(host, receipt) }
+}
+
+pub spec fn are_retired_alike(before: [Host], after: [Host]) -> Bool {
+  after.size == before.size
+    and every id in 0..before.size { after[id].is_retired == before[id].is_retired }
+}
+
 spec fn is_genuine(packet: Packet, hosts: [Host], sent: [Report]) -> Bool {
   match packet.body {
     :report(report) => {
@@ -72,7 +96,9 @@ spec fn is_genuine(packet: Packet, hosts: [Host], sent: [Report]) -> Bool {
 }
 
 spec fn is_settled(receipt: Receipt, facts: [Fact]) -> Bool {
-  any fact in facts { fact.host == receipt.host and fact.posts > receipt.position }
+  any fact in facts {
+    fact.host == receipt.host and fact.joined == 1 and fact.posts == receipt.position + 1
+  }
 }
 
 pub fn Cluster.new(host_count: Size) -> Cluster {
@@ -108,6 +134,7 @@ pub fn Cluster.switch_off(edit self, id: HostId) {
   claim safety.differ_only_at(old @hosts, @hosts, id) and @hosts[id].phase is :off
 
   @hosts[id].switch_off()
+  proof safety.one_host_changes(old @hosts, @hosts, @history, id)
   spec hosts = @hosts
   for other in 0..@hosts.size {
     invariant @hosts == hosts and (old @in_flight).is_prefix_of(@in_flight)
@@ -127,6 +154,9 @@ pub fn Cluster.switch_on(edit self, id: HostId) {
   for other in 0..@hosts.size {
     invariant @hosts == hosts and (old @in_flight).is_prefix_of(@in_flight)
     invariant every from in 0..other { gets_notice(@hosts[from], @hosts[id], @in_flight) }
+    invariant every from in 0..other {
+      gets_retirement_notice(@hosts[from], @hosts[id], @in_flight)
+    }
 
     @send_crash_notice(other, id)
     @send_retirement_notice(other, id)
@@ -135,13 +165,32 @@ pub fn Cluster.switch_on(edit self, id: HostId) {
 
 // Ends a host that's off, along with its disk and the reports that it still has on their way.
 pub fn Cluster.retire(edit self, id: HostId) {
+  claim safety.differ_only_at(old @hosts, @hosts, id) and @hosts[id].is_retired
+  claim @hosts[id].phase is :off and (old @hosts)[id].phase is :off
+  claim every receipt in old @lost { @lost.has(receipt) }
+
   @hosts[id].retire()
+  proof safety.one_host_changes(old @hosts, @hosts, @history, id)
   @in_flight.retain(packet => packet.from != id or packet.body is not :report(_))
   @lost = @receipts.filter(receipt => not survives(receipt, @hosts))
-  for other in 0..@hosts.size { @send_retirement_notice(id, other) }
+  prove every receipt in @receipts { @lost.has(receipt) == not is_kept(receipt, @hosts) }
+  prove every receipt in old @lost { @lost.has(receipt) }
+  prove every packet in old @in_flight { packet.body is :report(_) or @in_flight.has(packet) }
+  spec hosts = @hosts
+  spec packets = @in_flight
+  for other in 0..@hosts.size {
+    invariant @hosts == hosts and packets.is_prefix_of(@in_flight)
+    invariant every to in 0..other { gets_retirement_notice(@hosts[id], @hosts[to], @in_flight) }
+
+    @send_retirement_notice(id, other)
+  }
 }
 
 fn survives(receipt: Receipt, hosts: [Host]) -> Bool {
+  claim result == any host in hosts {
+    not host.is_retired and receipt.position < safety.posts(host, receipt.host)
+  }
+
   hosts.any(
     host => not host.is_retired and receipt.position < host.record.entries[receipt.host].posts.size
   )
@@ -189,13 +238,28 @@ pub fn Cluster.deliver(edit self, index: Size) {
       proof safety.one_host_changes(old @hosts, @hosts, @history, packet.to)
       proof progress.notice_arrives(old @hosts, @hosts, old @in_flight, @in_flight, packet.to)
     }
-    :retirement_notice => @hosts[packet.to].hear_of_retirements([packet.from])
+    :retirement_notice => @deliver_retirement_notice(packet.to, packet.from)
   }
+
+  proof progress.notices_still_flow(old @hosts, @hosts, old @in_flight, packet.to)
+  proof progress.notice_is_spent(@hosts, old @in_flight, @in_flight, packet)
+}
+
+fn Cluster.deliver_retirement_notice(edit self, id: HostId, retired: HostId) {
+  proved require retired < @hosts.size and @hosts[retired].is_retired
+  claim safety.differ_only_at(old @hosts, @hosts, id) and @in_flight == old @in_flight
+  claim safety.knows_retired(@hosts[id], retired)
+  claim @hosts[id] == (old @hosts)[id] or progress.has_news((old @hosts)[id], @hosts[id])
+
+  @hosts[id].hear_of_retirements([retired])
+  proof progress.host_has_news(old @hosts, @hosts, @history, @in_flight, id)
+  proof safety.one_host_changes(old @hosts, @hosts, @history, id)
 }
 
 fn Cluster.deliver_report(edit self, id: HostId, report: Report) {
   proved require @history.sent.has(report)
   proved require report.from < @hosts.size and report.run <= @hosts[report.from].run
+  proved require not @hosts[report.from].is_retired
   claim safety.differ_only_at(old @hosts, @hosts, id) and @in_flight == old @in_flight
   claim safety.has_received((old @hosts)[id], @hosts[id], report)
   claim progress.has_learned((old @hosts)[id], @hosts[id], report)
@@ -205,6 +269,14 @@ fn Cluster.deliver_report(edit self, id: HostId, report: Report) {
   // The report's posts are true copies, so the host's still are, and it got none of its own.
   prove copies.has_true_copies(@hosts[id], old @hosts)
   prove copies.posts_from(@hosts[id], id) == copies.posts_from((old @hosts)[id], id)
+
+  // Its sender remains, so it brought no post that's lost.
+  prove every receipt in @lost { not is_kept(receipt, @hosts) } by {
+    prove @receipts.has(receipt)
+    lost_post_stays_lost(old @hosts, @hosts, @history, id, report, receipt)
+  }
+
+  proof progress.notices_still_flow(old @hosts, @hosts, @in_flight, id)
   proof safety.report_arrives(old @hosts, @hosts, @history, id, report)
   proof progress.report_arrives(old @hosts, @hosts, @history, @in_flight, id, report)
 }
@@ -263,23 +335,49 @@ pub fn Cluster.work(edit self, id: HostId) -> Duty? {
   duty
 }
 
-fn Cluster.join(edit self, id: HostId) { @hosts[id].join() }
+fn Cluster.join(edit self, id: HostId) {
+  @hosts[id].join()
+  proof safety.one_host_changes(old @hosts, @hosts, @history, id)
+}
 
 fn Cluster.make_available(edit self, id: HostId) {
   proved require id < @hosts.size and @hosts[id].may_become_available()
 
-  spec fact = Fact {
-    host: id,
-    joined: @hosts[id].run,
-    posts: 0,
-    witness: @survivor.host,
-    witness_run: @survivor.run,
+  spec asked_everyone = safety.lists_retired(@hosts[id])
+  spec survivor = if asked_everyone {
+    Survivor { host: id, run: @hosts[id].run }
+  } else {
+    @survivor
   }
 
-  proof safety.join_is_settled(@hosts, @history, id, fact)
-  @history = proof_only(History { ..@history, facts: @history.facts + [fact] })
+  spec kept = if asked_everyone {
+    retirement.giving_up_lost(@history.facts, @hosts)
+  } else {
+    @history.facts
+  }
+
+  spec history = History {
+    ..@history,
+    facts: kept + [safety.join_fact(@hosts[id], survivor, asked_everyone)],
+  }
+
+  prove safety.is_ready(@hosts, history, id, survivor) by {
+    if asked_everyone {
+      safety.common_join_is_settled(@hosts, @history, id, survivor)
+    } else {
+      safety.join_is_settled(@hosts, @history, id, survivor)
+    }
+  }
+
+  @history = proof_only(history)
+  @survivor = proof_only(survivor)
   @hosts[id].become_available()
+  proof progress.host_has_news(old @hosts, @hosts, @history, @in_flight, id)
   proof safety.one_host_changes(old @hosts, @hosts, @history, id)
+  prove every receipt in @receipts { is_settled(receipt, @history.facts) }
+  prove every receipt in @receipts { holds(@hosts[id], receipt) or @lost.has(receipt) } by {
+    kept_post_is_held(@hosts, @history, id, receipt)
+  }
 }
 
 fn Cluster.mourn(edit self, id: HostId, other: HostId) {
@@ -302,6 +400,8 @@ fn Cluster.acknowledge(edit self, id: HostId) {
     posts: @hosts[id].next_to_acknowledge + 1,
     witness: id,
     witness_run: @hosts[id].run,
+    is_common: false,
+    given_up: 0,
   }
 
   proof safety.fact_is_settled(@hosts, @history, id, fact)
@@ -311,6 +411,11 @@ fn Cluster.acknowledge(edit self, id: HostId) {
 }
 
 fn Cluster.send_report(edit self, from: HostId, to: HostId) {
+  proved require from < @hosts.size and @hosts[from].phase is not :off
+  claim if reports_flow(old @hosts, old @in_flight) {
+    @in_flight.last() is some(packet) and progress.is_latest(packet, @hosts)
+  }
+
   report = @hosts[from].report_to(to)
   prove if reports_flow(old @hosts, old @in_flight) {
     progress.is_modest((old @hosts)[from], (old @hosts)[to])
@@ -328,13 +433,68 @@ fn Cluster.send_report(edit self, from: HostId, to: HostId) {
   @in_flight.push(packet)
 }
 
-// The board that an available host shows has every acknowledged post, under the host that took it.
+// Whether the post is at the host that took it, which every other copy of it matches.
+spec fn is_original(receipt: Receipt, hosts: [Host]) -> Bool {
+  receipt.host < hosts.size
+    and holds(hosts[receipt.host], receipt)
+    and every host in hosts { copies.has_true_copies(host, hosts) }
+}
+
+proof fn counting_posts_is_enough(hosts: [Host], receipt: Receipt) {
+  require is_original(receipt, hosts)
+  claim every x in 0..hosts.size {
+    holds(hosts[x], receipt) == (receipt.position < safety.posts(hosts[x], receipt.host))
+  }
+}
+
+proof fn lost_post_stays_lost(
+  before: [Host],
+  after: [Host],
+  history: History,
+  id: Int,
+  report: Report,
+  receipt: Receipt,
+) {
+  require safety.is_safe(before, history), safety.differ_only_at(before, after, id)
+  require history.sent.has(report), report.from < before.size, not before[report.from].is_retired
+  require safety.has_received(before[id], after[id], report)
+  require is_original(receipt, before), not is_kept(receipt, before)
+  claim not is_kept(receipt, after)
+
+  counting_posts_is_enough(before, receipt)
+  prove safety.includes(before[report.from], report)
+  prove safety.says_posts(report, receipt.host) <= receipt.position
+  prove after[id].is_retired or safety.posts(after[id], receipt.host) <= receipt.position
+}
+
+proof fn kept_post_is_held(hosts: [Host], history: History, id: Int, receipt: Receipt) {
+  require safety.is_safe(hosts, history), 0 <= id < hosts.size, hosts[id].phase is :available
+  require is_original(receipt, hosts), is_settled(receipt, history.facts)
+  claim holds(hosts[id], receipt) or not is_kept(receipt, hosts)
+
+  counting_posts_is_enough(hosts, receipt)
+  prove every fact in history.facts {
+    safety.knows(hosts[id], fact) or retirement.is_lost(fact, hosts)
+  }
+}
+
+// The board that an available host shows has every acknowledged post that isn't lost, under the
+// host that took it.
 pub proof fn every_receipt_can_be_read(cluster: Cluster, id: HostId, receipt: Receipt) {
   require id < cluster.hosts.size and cluster.hosts[id].phase is :available
-  require cluster.receipts.has(receipt)
+  require cluster.receipts.has(receipt), not cluster.lost.has(receipt)
   claim if cluster.hosts[id].record.board() returns board {
     any (origin, post) in board { origin == receipt.host and post.text == receipt.text }
   }
+}
+
+// So if nobody is retired, no post is lost, and no host asks any but those that it lists.
+pub proof fn only_retiring_does_harm(cluster: Cluster) {
+  claim every receipt in cluster.lost {
+    receipt.host < cluster.hosts.size and cluster.hosts[receipt.host].is_retired
+  }
+
+  claim every host in cluster.hosts { retirement.are_retired(host.record.retired, cluster.hosts) }
 }
 
 // A returning host that has nothing left to do names at least one host to wait for.
@@ -343,11 +503,7 @@ pub proof fn every_wait_names_a_host(cluster: Cluster, id: HostId) {
   require cluster.hosts[id].next_duty() is none
   claim if cluster.hosts[id].awaited() returns named { not named.is_empty() }
 
-  host = cluster.hosts[id]
-  if safety.has_all_answers(host) {
-    // It would list the survivor, who would be either itself or someone who has confirmed its join.
-    safety.answers_bring_every_fact(cluster.hosts, cluster.history, id, cluster.history.facts.size)
-  }
+  rest.needs_an_answer(cluster.hosts, cluster.history, cluster.survivor, id)
 }
 
 // Whether every packet that was needed has arrived, and no host has anything left to do.
@@ -359,7 +515,8 @@ pub spec fn is_at_rest(cluster: Cluster) -> Bool {
 }
 
 // If the board is open, every host that's on is available, holds all the posts that the others do,
-// and has acknowledged its own. If it's closed, each lists a host that's off.
+// and has acknowledged its own. If it's closed, each needs the answer of a remaining host that's
+// off.
 pub proof fn nobody_is_stuck_at_rest(cluster: Cluster) {
   require is_at_rest(cluster)
   claim rest.nobody_is_stuck(cluster.hosts)
@@ -369,11 +526,22 @@ pub proof fn nobody_is_stuck_at_rest(cluster: Cluster) {
   rest.waits_have_ended(cluster.hosts, cluster.history, cluster.survivor)
 }
 
-// A wait that's left names only hosts that are off, so there's always one to switch on.
+// With every remaining host on, the board is open. A simulation always has one that remains.
+pub proof fn remaining_hosts_open_the_board(cluster: Cluster) {
+  require is_at_rest(cluster), any host in cluster.hosts { not host.is_retired }
+  require every host in cluster.hosts { host.is_retired or host.phase is not :off }
+  claim every host in cluster.hosts { host.is_retired or host.phase is :available }
+
+  nobody_is_stuck_at_rest(cluster)
+}
+
+// A wait that's left names only remaining hosts that are off, so there's always one to switch on.
 pub proof fn a_wait_at_rest_names_absent_hosts(cluster: Cluster, id: HostId) {
   require is_at_rest(cluster), id < cluster.hosts.size, cluster.hosts[id].phase is :returning
   claim if cluster.hosts[id].awaited() returns named {
-    not named.is_empty() and every other in named { cluster.hosts[other].phase is :off }
+    not named.is_empty() and every other in named {
+      cluster.hosts[other].phase is :off and not cluster.hosts[other].is_retired
+    }
   }
 
   rest.all_news_is_in(cluster.hosts, cluster.history)

@@ -103,6 +103,22 @@ pub fn Host.receive_crash_notice(edit self, crashed: HostId, run: Run) {
 
 // The news may come in a notice or in a report.
 pub fn Host.hear_of_retirements(edit self, retired: [HostId]) {
+  claim safety.has_all(@record.retired, retired)
+    and safety.has_all(@record.retired, old @record.retired)
+  claim every other in @record.retired { (old @record.retired).has(other) or retired.has(other) }
+  claim @peers.size == old @peers.size
+  claim if safety.has_all(old @record.retired, retired) {
+    self == old self
+  } else {
+    every other, peer in @peers {
+      peer == Peer {
+        ..(old @peers)[other],
+        has_fresh_answer: false,
+        is_owed_report: (old @peers)[other].is_owed_report or peer.heard_run > peer.ended_run,
+      }
+    }
+  }
+
   if retired.all(other => @record.is_retired(other)) { return }
   @record.retire(retired)
   @owe_reports()
@@ -116,6 +132,7 @@ pub fn Host.hear_of_retirements(edit self, retired: [HostId]) {
 pub fn Host.receive_report(edit self, report: Report) {
   claim if report.updates.size == @peers.size { progress.has_learned(old self, self, report) }
   claim @record.entries.size == old @record.entries.size
+  claim if report.updates.size == @peers.size { safety.has_received(old self, self, report) }
   claim @record == old @record or every host, entry in @record.entries {
     host < report.updates.size
       and entry.is_combination((old @record.entries)[host], report.updates[host])
@@ -196,6 +213,8 @@ pub fn Host.next_duty(self) -> Duty? {
   if @should_join() { return :join }
   if @may_become_available() { return :become_available }
   for other in 0..@peers.size {
+    invariant @phase is not :available or every x in 0..other { not rest.has_outlived(self, x) }
+
     if @should_mourn(other) { return :mourn(other) }
   }
 
@@ -213,7 +232,11 @@ pub fn Host.has_joined(self) -> Bool { @record.entries[@id].joined == @run }
 pub fn Host.depends_on(self, other: HostId) -> Bool { other != @id and @record.lists(other) }
 
 // A retired host stays listed until an available host outlives it.
-pub fn Host.must_ask_everyone(self) -> Bool { @record.retired.any(other => @record.lists(other)) }
+pub fn Host.must_ask_everyone(self) -> Bool {
+  claim result == safety.lists_retired(self)
+
+  @record.retired.any(other => @record.lists(other))
+}
 
 // Whether the host is one of the others that, as far as this one knows, aren't retired.
 fn Host.can_ask(self, other: HostId) -> Bool { other != @id and not @record.is_retired(other) }
@@ -221,7 +244,14 @@ fn Host.can_ask(self, other: HostId) -> Bool { other != @id and not @record.is_r
 // Joining at once would be just as safe. But a host that has joined could have failed last, so a
 // short visit during an outage would give everyone one more host to wait for.
 fn Host.should_join(self) -> Bool {
+  claim result
+    == (@phase is :returning and safety.joined(self, @id) != @run and rest.has_reason_to_join(self))
+
   if @phase is not :returning or @has_joined() { return false }
+  prove every other in 0..@peers.size {
+    @record.retired.has(other) == safety.knows_retired(self, other)
+  }
+
   if any other, peer in @peers { peer.is_available() and not @record.is_retired(other) } {
     return true
   }
@@ -260,6 +290,8 @@ pub fn Host.become_available(edit self) {
 
 // Only an available host may rule another out, as only it is sure to hold all that the other did.
 pub fn Host.should_mourn(self, other: HostId) -> Bool {
+  claim result == (@phase is :available and rest.has_outlived(self, other))
+
   @phase is :available and @ended_run(other) > @record.entries[other].mourned
 }
 

@@ -58,6 +58,10 @@ pub fn Narrator.retired(edit self, id: HostId) { @say("{@names[id]} is retired."
 pub fn Narrator.refused_to_retire_all(edit self) { @say("Refused: no host would be left.") }
 
 pub fn Narrator.tell_losses(edit self, lost: [Receipt]) {
+  claim every receipt: Receipt {
+    @told_lost.has(receipt) == ((old @told_lost).has(receipt) or lost.has(receipt))
+  }
+
   for receipt in lost {
     if @told_lost.has(receipt) { continue }
     @say("Lost: [{@names[receipt.host]}] {receipt.text}")

@@ -4,7 +4,9 @@
 // a report. Every step keeps that true, except for one that drops a packet which is still needed.
 import ./cluster { Packet }
 import ./host { Host, Report }
-import ./safety { History, ended, is_confirmed_by, joined, mourned, noticed, posts }
+import ./safety {
+  History, ended, has_all, is_answered_by, is_confirmed_by, joined, mourned, noticed, posts,
+}
 
 pub spec fn is_on(host: Host) -> Bool { host.phase is not :off }
 
@@ -23,9 +25,22 @@ pub spec fn gets_notice(from: Host, to: Host, packets: [Packet]) -> Bool {
     or any packet in packets { is_notice_of(packet, from, to) }
 }
 
+// In the same way, whether `to` knows that `from` is retired, if it is, or is going to.
+pub spec fn gets_retirement_notice(from: Host, to: Host, packets: [Packet]) -> Bool {
+  not from.is_retired
+    or not is_on(to)
+    or safety.knows_retired(to, from.id)
+    or any packet in packets {
+      packet.from == from.id and packet.to == to.id and packet.body is :retirement_notice
+    }
+}
+
 pub spec fn notices_flow(hosts: [Host], packets: [Packet]) -> Bool {
   every from in 0..hosts.size {
-    every to in 0..hosts.size { gets_notice(hosts[from], hosts[to], packets) }
+    every to in 0..hosts.size {
+      gets_notice(hosts[from], hosts[to], packets)
+        and gets_retirement_notice(hosts[from], hosts[to], packets)
+    }
   }
 }
 
@@ -58,7 +73,7 @@ pub spec fn is_modest(host: Host, other: Host) -> Bool {
 }
 
 pub spec fn has_record_of(host: Host, other: Host) -> Bool {
-  every x in 0..other.record.entries.size {
+  has_all(host.record.retired, other.record.retired) and every x in 0..other.record.entries.size {
     joined(other, x) <= joined(host, x)
       and mourned(other, x) <= mourned(host, x)
       and posts(other, x) <= posts(host, x)
@@ -74,6 +89,9 @@ pub spec fn is_up_to_date(from: Host, to: Host) -> Bool {
       combined(to, from.id) >= from.run
         and (from.phase is not :available or seen_available(to, from.id) >= from.run)
         and (joined(from, to.id) != to.run or is_confirmed_by(to, from.id))
+        and (joined(from, to.id) != to.run
+          or not has_all(from.record.retired, to.record.retired)
+          or is_answered_by(to, from.id))
     }
 }
 
@@ -155,6 +173,9 @@ pub spec fn has_learned(before: Host, after: Host, report: Report) -> Bool {
         or (x == from and combined(after, x) == report.run))
       and seen_available(after, x) >= seen_available(before, x)
       and (is_confirmed_by(after, x) or not is_confirmed_by(before, x))
+      and (is_answered_by(after, x)
+        or not is_answered_by(before, x)
+        or not has_all(before.record.retired, after.record.retired))
       and (every origin in 0..before.peers.size {
         posts_at(after, x, origin)
           == if x == from {
@@ -174,6 +195,9 @@ pub spec fn has_learned(before: Host, after: Host, report: Report) -> Bool {
         and combined(after, from) >= report.run
         and (not report.is_available or seen_available(after, from) >= report.run)
         and (safety.says_joined(report, before.id) != before.run or is_confirmed_by(after, from))
+        and (safety.says_joined(report, before.id) != before.run
+          or not has_all(report.retired, after.record.retired)
+          or is_answered_by(after, from))
     }
 }
 
@@ -228,6 +252,7 @@ pub spec fn has_heard_the_same(before: Host, after: Host) -> Bool {
         and combined(after, x) == combined(before, x)
         and seen_available(after, x) == seen_available(before, x)
         and is_confirmed_by(after, x) == is_confirmed_by(before, x)
+        and is_answered_by(after, x) == is_answered_by(before, x)
         and after.peers[x].posts_held == before.peers[x].posts_held
     }
 }
@@ -327,4 +352,83 @@ pub proof fn notice_arrives(
       if informs(before[a], before[b], packets) { informs(after[a], after[b], rest) }
     }
   }
+}
+
+// Whether a host has changed only in ways that it owes everyone a report of.
+pub spec fn has_news(before: Host, after: Host) -> Bool {
+  after.run == before.run
+    and (after.phase == before.phase or (before.phase is :returning and after.phase is :available))
+    and after.record.entries == before.record.entries
+    and has_all(after.record.retired, before.record.retired)
+    and after.peers.size == before.peers.size
+    and every x in 0..before.peers.size {
+      heard(after, x) == heard(before, x)
+        and combined(after, x) == combined(before, x)
+        and seen_available(after, x) == seen_available(before, x)
+        and is_confirmed_by(after, x) == is_confirmed_by(before, x)
+        and (is_answered_by(after, x) == is_answered_by(before, x)
+          or not has_all(before.record.retired, after.record.retired))
+        and after.peers[x].posts_held == before.peers[x].posts_held
+        and owes(after, x) == (owes(before, x) or heard(before, x) > noticed(before, x))
+    }
+}
+
+// A host that hears of a retirement drops its fresh answers, but only from hosts that have yet to.
+pub proof fn host_has_news(
+  before: [Host],
+  after: [Host],
+  history: History,
+  packets: [Packet],
+  id: Int,
+) {
+  require safety.is_safe(before, history), safety.differ_only_at(before, after, id)
+  require after[id] == before[id] or has_news(before[id], after[id])
+  claim if reports_flow(before, packets) { reports_flow(after, packets) }
+
+  if reports_flow(before, packets) and has_news(before[id], after[id]) {
+    prove safety.is_truthful(before[id], before)
+    prove every a in 0..after.size {
+      every b in 0..after.size { is_modest(after[a], after[b]) }
+    }
+
+    prove every a in 0..after.size {
+      every b in 0..after.size {
+        if greets(before[a], before[b], packets) { greets(after[a], after[b], packets) }
+      }
+    }
+
+    prove every a in 0..after.size {
+      if a != id and informs(before[a], before[id], packets) {
+        informs(after[a], after[id], packets)
+      }
+    }
+
+    prove every b in 0..after.size {
+      if b != id and is_on(before[b]) { informs(after[id], after[b], packets) }
+    }
+  }
+}
+
+// A host that stays as it is, but for what it learns, needs no more notices than it did.
+pub proof fn notices_still_flow(before: [Host], after: [Host], packets: [Packet], id: Int) {
+  require safety.differ_only_at(before, after, id), before[id].id == id
+  require after[id].run == before[id].run,
+    after[id].phase == before[id].phase,
+    after[id].is_retired == before[id].is_retired
+  require has_all(after[id].record.retired, before[id].record.retired)
+  require every x: Int { noticed(after[id], x) >= noticed(before[id], x) }
+  claim if notices_flow(before, packets) { notices_flow(after, packets) }
+}
+
+// Once its host knows what a notice says, the packet is no longer needed.
+pub proof fn notice_is_spent(hosts: [Host], packets: [Packet], rest: [Packet], packet: Packet) {
+  require every id in 0..hosts.size { hosts[id].id == id }
+  require every each in packets { each == packet or rest.has(each) }
+  require packet.to < hosts.size and match packet.body {
+    :report(_) => true
+    :crash_notice(run) => noticed(hosts[packet.to], packet.from) >= run
+    :retirement_notice => safety.knows_retired(hosts[packet.to], packet.from)
+  }
+
+  claim if notices_flow(hosts, packets) { notices_flow(hosts, rest) }
 }

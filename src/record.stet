@@ -107,6 +107,10 @@ pub fn Record.join(edit self, host: HostId, run: Run) { @entries[host].joined = 
 pub fn Record.mourn(edit self, host: HostId, run: Run) { @entries[host].mourned = run }
 
 pub fn Record.retire(edit self, hosts: [HostId]) {
+  claim every host in hosts { @retired.has(host) }
+  claim every host in old @retired { @retired.has(host) }
+  claim every host in @retired { (old @retired).has(host) or hosts.has(host) }
+
   for host in hosts { @retired.push_unique(host) }
 }
 

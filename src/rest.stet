@@ -3,15 +3,26 @@
 //
 // Nothing is on its way any more, so the hosts that are on have the same record, and each knows who
 // is off. If one is available, that record lists nobody who's off. Otherwise, if it listed only
-// hosts that are on, those would have joined and confirmed each other.
+// hosts that are on, those would have joined and confirmed each other. If it lists a retired
+// host, the same goes for all the remaining ones.
 import ./cluster { has_available_host }
 import ./host { Host }
 import ./progress { combined, has_record_of, is_on, is_up_to_date, owes, seen_available }
-import ./safety { History, is_confirmed_by, joined, lists, mourned, noticed, own_posts_at, posts }
+import ./safety {
+  History, is_answered_by, is_confirmed_by, joined, knows_retired, lists, lists_retired, mourned,
+  noticed, own_posts_at, posts,
+}
 
-// Whether a returning host is kept waiting by one that's off, and that could have failed last.
+// Whether a returning host is kept waiting by a remaining one that's off, and that could have
+// failed last. If the record lists a retired host, any could.
 pub spec fn misses(host: Host, other: Host) -> Bool {
-  other.phase is :off and lists(host, other.id) and not is_confirmed_by(host, other.id)
+  other.phase is :off
+    and not other.is_retired
+    and if lists_retired(host) {
+      not is_answered_by(host, other.id)
+    } else {
+      lists(host, other.id) and not is_confirmed_by(host, other.id)
+    }
 }
 
 pub spec fn nobody_is_stuck(hosts: [Host]) -> Bool {
@@ -29,9 +40,20 @@ pub spec fn nobody_is_stuck(hosts: [Host]) -> Bool {
 spec fn is_back(host: Host, x: Int) -> Bool { combined(host, x) > noticed(host, x) }
 
 pub spec fn has_reason_to_join(host: Host) -> Bool {
-  (any x in 0..host.peers.size { seen_available(host, x) > noticed(host, x) })
-    or (lists(host, host.id)
-      and every x in 0..host.peers.size { x == host.id or not lists(host, x) or is_back(host, x) })
+  (any x in 0..host.peers.size {
+    seen_available(host, x) > noticed(host, x) and not knows_retired(host, x)
+  })
+    or if lists_retired(host) {
+      every x in 0..host.peers.size { x == host.id or knows_retired(host, x) or is_back(host, x) }
+    } else {
+      lists(host, host.id)
+        and every x in 0..host.peers.size { x == host.id or not lists(host, x) or is_back(host, x) }
+    }
+}
+
+// Whether the host knows of a run that has ended, and that its record doesn't yet mourn.
+pub spec fn has_outlived(host: Host, x: Int) -> Bool {
+  noticed(host, x) > mourned(host, x) or (knows_retired(host, x) and lists(host, x))
 }
 
 spec fn has_post_to_acknowledge(host: Host) -> Bool {
@@ -45,7 +67,7 @@ pub spec fn is_idle(host: Host) -> Bool {
   (every x in 0..host.peers.size { x == host.id or not owes(host, x) })
     and if host.phase is :available {
       not has_post_to_acknowledge(host)
-        and every x in 0..host.peers.size { noticed(host, x) <= mourned(host, x) }
+        and every x in 0..host.peers.size { not has_outlived(host, x) }
     } else if joined(host, host.id) == host.run {
       not safety.has_all_answers(host)
     } else {
@@ -63,6 +85,7 @@ pub spec fn are_in_step(hosts: [Host]) -> Bool {
     every b in 0..hosts.size {
       if a != b and is_on(hosts[b]) {
         noticed(hosts[b], a) == safety.ended(hosts[a])
+          and knows_retired(hosts[b], a) == hosts[a].is_retired
           and combined(hosts[b], a) <= hosts[a].run
           and (not is_on(hosts[a]) or is_up_to_date(hosts[a], hosts[b]))
       }
@@ -77,14 +100,14 @@ pub proof fn all_news_is_in(hosts: [Host], history: History) {
 }
 
 // A returning host lists the survivor, so it can't have every answer without a reason to join.
-proof fn needs_an_answer(hosts: [Host], history: History, survivor: safety.Survivor, id: Int) {
+pub proof fn needs_an_answer(hosts: [Host], history: History, survivor: safety.Survivor, id: Int) {
   require safety.is_safe(hosts, history), safety.is_survivor(survivor, hosts, history.facts)
   require 0 <= id < hosts.size, hosts[id].phase is :returning, is_idle(hosts[id])
   claim not safety.has_all_answers(hosts[id])
 
-  if safety.has_all_answers(hosts[id]) {
-    safety.answers_bring_every_fact(hosts, history, id, history.facts.size)
-  }
+  prove safety.is_sound_host(hosts[id], hosts, history)
+
+  if safety.has_listed_answers(hosts[id]) { safety.answers_bring_every_fact(hosts, history, id, 0) }
 }
 
 proof fn misses_someone(hosts: [Host], history: History, survivor: safety.Survivor, id: Int) {
@@ -95,7 +118,7 @@ proof fn misses_someone(hosts: [Host], history: History, survivor: safety.Surviv
   host = hosts[id]
   needs_an_answer(hosts, history, survivor, id)
   prove safety.is_sound_host(host, hosts, history)
-  if joined(host, id) != host.run {
+  if joined(host, id) != host.run and not lists_retired(host) {
     if every x in 0..hosts.size { is_on(hosts[x]) or not lists(host, x) } {
       // Any other host that it listed would have had every answer, and so be available.
       prove every x in 0..hosts.size {
@@ -103,6 +126,7 @@ proof fn misses_someone(hosts: [Host], history: History, survivor: safety.Surviv
       } by {
         prove hosts[x].phase is :returning
         prove every y in 0..hosts.size { lists(hosts[x], y) == lists(host, y) }
+        prove not lists_retired(hosts[x])
         prove has_reason_to_join(hosts[x])
         prove joined(hosts[x], x) == hosts[x].run
         prove safety.has_all_answers(hosts[x])

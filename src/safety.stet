@@ -1,4 +1,5 @@
-// Why an available host always holds every acknowledged post. None of this is compiled.
+// Why an available host always holds every acknowledged post that isn't lost. None of this is
+// compiled.
 //
 // A fact is settled when a host becomes available or acknowledges a post. Each fact has a witness:
 // a run that had stored it, that was once available, and that nobody had outlived by then.
@@ -8,10 +9,26 @@
 // fact. If its record mourns the witness, the mourner knew the fact, and the record came with it.
 // Otherwise the witness has confirmed this host, either after it stored the fact, and so sent it,
 // or before, and then this host had to store the fact too. So it knows them all.
+//
+// A host that has asked everyone instead knows every fact that isn't lost (src/retirement.stet). As
+// it becomes available, the lost ones are given up. Its join needs no earlier witness, since every
+// remaining host has stored it. The argument above then has one more case: a mourner may not have
+// known a fact, as it had been given up. But then its record has all that was left at a later
+// point, and the argument goes on from there.
 import ./host { Host, Report }
+import ./record { HostId }
+import ./retirement { accounts_for_all, are_retired, giving_up_lost, is_lost }
 
 // That a host joined in this run or a later one, and that it has written at least so many posts.
-pub spec data Fact { host: Int, joined: Int, posts: Int, witness: Int, witness_run: Int }
+pub spec data Fact {
+  host: Int,
+  joined: Int,
+  posts: Int,
+  witness: Int,
+  witness_run: Int,
+  is_common: Bool,  // Every remaining host had stored it when it was settled.
+  given_up: Int,    // How many facts there were when it was given up, or 0 if it hasn't been.
+}
 
 pub spec data History {
   sent: List<Report>,  // Every report, in the order that it was sent.
@@ -47,7 +64,21 @@ pub spec fn says_posts(report: Report, x: Int) -> Int {
   }
 }
 
+pub spec fn is_among(x: Int, ids: [HostId]) -> Bool {
+  any id in ids { id == x }
+}
+
+pub spec fn has_all(ids: [HostId], others: [HostId]) -> Bool {
+  every other in others { ids.has(other) }
+}
+
+pub spec fn knows_retired(host: Host, x: Int) -> Bool { is_among(x, host.record.retired) }
+
 // What a host has heard of another.
+pub spec fn is_answered_by(host: Host, x: Int) -> Bool {
+  0 <= x < host.peers.size and host.peers[x].has_fresh_answer
+}
+
 pub spec fn is_confirmed_by(host: Host, x: Int) -> Bool {
   0 <= x < host.peers.size and host.peers[x].has_confirmed
 }
@@ -69,25 +100,53 @@ pub spec fn knows(host: Host, fact: Fact) -> Bool {
 }
 
 pub spec fn knows_all(host: Host, facts: [Fact]) -> Bool {
-  every fact in facts { knows(host, fact) }
+  every fact in facts { knows(host, fact) or fact.given_up > 0 }
 }
 
-spec fn tells(report: Report, fact: Fact) -> Bool {
+// Whether the host knows the first `count` facts, apart from those that were given up by then.
+pub spec fn knows_first(host: Host, facts: [Fact], count: Int) -> Bool {
+  every at, fact in facts {
+    at >= count or knows(host, fact) or 0 < fact.given_up <= count
+  }
+}
+
+// Whether the host knows all that was left at some point after this fact was settled.
+spec fn knows_past(host: Host, facts: [Fact], at: Int) -> Bool {
+  opaque
+  any count in at + 1..=facts.size { knows_first(host, facts, count) }
+}
+
+pub spec fn tells(report: Report, fact: Fact) -> Bool {
   says_joined(report, fact.host) >= fact.joined and says_posts(report, fact.host) >= fact.posts
 }
 
+spec fn tells_first(report: Report, facts: [Fact], count: Int) -> Bool {
+  every at, fact in facts {
+    at >= count or tells(report, fact) or 0 < fact.given_up <= count
+  }
+}
+
+spec fn tells_past(report: Report, facts: [Fact], at: Int) -> Bool {
+  opaque
+  any count in at + 1..=facts.size { tells_first(report, facts, count) }
+}
+
 pub spec fn includes(host: Host, report: Report) -> Bool {
-  every x in 0..report.updates.size {
+  has_all(host.record.retired, report.retired) and every x in 0..report.updates.size {
     says_joined(report, x) <= joined(host, x)
       and says_mourned(report, x) <= mourned(host, x)
       and says_posts(report, x) <= posts(host, x)
   }
 }
 
-// Whether the run was a first one, or one of the first `count` facts is that it became available.
+// Whether the run was a first one, or one of the first `count` facts is that it became available,
+// and hadn't been given up by then.
 pub spec fn has_served(facts: [Fact], count: Int, host: Int, run: Int) -> Bool {
   run == 1 or any at in 0..facts.size {
-    at < count and facts[at].host == host and facts[at].joined == run
+    at < count
+      and facts[at].host == host
+      and facts[at].joined == run
+      and not 0 < facts[at].given_up <= count
   }
 }
 
@@ -97,10 +156,20 @@ pub spec fn has_confirmation(host: Host, sent: [Report], x: Int) -> Bool {
   }
 }
 
+pub spec fn has_fresh_confirmation(host: Host, sent: [Report], x: Int) -> Bool {
+  any report in sent {
+    report.from == x
+      and says_joined(report, host.id) == host.run
+      and includes(host, report)
+      and has_all(report.retired, host.record.retired)
+  }
+}
+
 // A host believes nothing that's false.
 pub spec fn is_truthful(host: Host, hosts: [Host]) -> Bool {
   host.record.entries.size == hosts.size
     and host.peers.size == hosts.size
+    and are_retired(host.record.retired, hosts)
     and every x in 0..hosts.size {
       1 <= joined(host, x) <= hosts[x].run
         and mourned(host, x) <= ended(hosts[x])
@@ -115,20 +184,45 @@ pub spec fn is_confirmed_truly(host: Host, sent: [Report]) -> Bool {
   }
 }
 
+pub spec fn is_answered_truly(host: Host, sent: [Report]) -> Bool {
+  every x in 0..host.peers.size {
+    if is_answered_by(host, x) { has_fresh_confirmation(host, sent, x) }
+  }
+}
+
 pub spec fn is_informed(host: Host, facts: [Fact]) -> Bool {
   every fact in facts {
-    if host.phase is :available
+    if (host.phase is :available and fact.given_up == 0)
         or host.id == fact.witness
-        or mourned(host, fact.witness) >= fact.witness_run {
+        or (fact.is_common and not host.is_retired) {
       knows(host, fact)
     }
+  }
+}
+
+// Whoever learns that a fact's witness was outlived also learns what its mourner knew.
+pub spec fn has_inherited(host: Host, facts: [Fact]) -> Bool {
+  every at, fact in facts {
+    mourned(host, fact.witness) < fact.witness_run
+      or knows(host, fact)
+      or knows_past(host, facts, at)
+  }
+}
+
+spec fn bequeaths(report: Report, facts: [Fact]) -> Bool {
+  every at, fact in facts {
+    says_mourned(report, fact.witness) < fact.witness_run
+      or tells(report, fact)
+      or tells_past(report, facts, at)
   }
 }
 
 pub spec fn is_sound_host(host: Host, hosts: [Host], history: History) -> Bool {
   is_truthful(host, hosts)
     and is_confirmed_truly(host, history.sent)
+    and is_answered_truly(host, history.sent)
     and is_informed(host, history.facts)
+    and (host.phase is :off or not host.is_retired)
     and if host.phase is :available {
       has_served(history.facts, history.facts.size, host.id, host.run)
     }
@@ -136,8 +230,8 @@ pub spec fn is_sound_host(host: Host, hosts: [Host], history: History) -> Bool {
 
 spec fn passes_on(report: Report, fact: Fact, hosts: [Host]) -> Bool {
   tells(report, fact)
-    or (says_mourned(report, fact.witness) < fact.witness_run and every b in 0..hosts.size {
-      if report.from == fact.witness
+    or (every b in 0..hosts.size {
+      if (report.from == fact.witness or report.from == fact.host)
           and hosts[b].phase is not :off
           and says_joined(report, b) == hosts[b].run {
         knows(hosts[b], fact)
@@ -166,8 +260,15 @@ spec fn has_witnesses(facts: [Fact], host_count: Int) -> Bool {
   every at, fact in facts {
     0 <= fact.host < host_count
       and 0 <= fact.witness < host_count
-      and has_served(facts, at, fact.witness, fact.witness_run)
+      and 0 <= fact.given_up <= facts.size
+      and (fact.is_common or has_served(facts, at, fact.witness, fact.witness_run))
   }
+}
+
+spec fn is_handed_down(hosts: [Host], history: History) -> Bool {
+  opaque
+  (every id in 0..hosts.size { has_inherited(hosts[id], history.facts) })
+    and every report in history.sent { bequeaths(report, history.facts) }
 }
 
 pub spec fn is_safe(hosts: [Host], history: History) -> Bool {
@@ -177,6 +278,8 @@ pub spec fn is_safe(hosts: [Host], history: History) -> Bool {
     and (every report in history.sent { is_sound_report(report, hosts, history.facts) })
     and is_in_order(history.sent, hosts.size)
     and has_witnesses(history.facts, hosts.size)
+    and is_handed_down(hosts, history)
+    and accounts_for_all(hosts, history)
 }
 
 // A run that was available, and that nobody has outlived. After an outage, it went down last.
@@ -190,7 +293,21 @@ pub spec fn is_survivor(survivor: Survivor, hosts: [Host], facts: [Fact]) -> Boo
 
 pub spec fn lists(host: Host, x: Int) -> Bool { joined(host, x) > mourned(host, x) }
 
+pub spec fn lists_retired(host: Host) -> Bool {
+  any x in host.record.retired { lists(host, x) }
+}
+
+pub spec fn has_fresh_answers(host: Host) -> Bool {
+  every x in 0..host.peers.size {
+    x == host.id or knows_retired(host, x) or is_answered_by(host, x)
+  }
+}
+
 pub spec fn has_all_answers(host: Host) -> Bool {
+  if lists_retired(host) { has_fresh_answers(host) } else { has_listed_answers(host) }
+}
+
+pub spec fn has_listed_answers(host: Host) -> Bool {
   every x in 0..host.peers.size {
     x == host.id or not lists(host, x) or is_confirmed_by(host, x)
   }
@@ -199,16 +316,28 @@ pub spec fn has_all_answers(host: Host) -> Bool {
 // The argument at the top of this file.
 pub proof fn answers_bring_every_fact(hosts: [Host], history: History, id: Int, count: Int) {
   require is_safe(hosts, history), 0 <= id < hosts.size, 0 <= count <= history.facts.size
-  require hosts[id].phase is not :off, has_all_answers(hosts[id])
-  decreases count
-  claim every at in 0..count { knows(hosts[id], history.facts[at]) }
+  require hosts[id].phase is not :off, has_listed_answers(hosts[id])
+  require knows_first(hosts[id], history.facts, count)
+  decreases history.facts.size - count
+  claim knows_all(hosts[id], history.facts)
 
-  if count > 0 {
-    answers_bring_every_fact(hosts, history, id, count - 1)
-    fact = history.facts[count - 1]
+  (host, facts) = (hosts[id], history.facts)
+  if count < facts.size {
+    fact = facts[count]
+    prove is_sound_host(host, hosts, history) and has_inherited(host, facts)
 
     // The witness joined by an earlier fact, so the host either lists it or mourns it.
-    prove joined(hosts[id], fact.witness) >= fact.witness_run
+    prove fact.is_common or joined(host, fact.witness) >= fact.witness_run
+    prove knows(host, fact) or knows_past(host, facts, count)
+    if knows(host, fact) {
+      answers_bring_every_fact(hosts, history, id, count + 1)
+    } else {
+      prove every later in count + 1..=facts.size {
+        if knows_first(host, facts, later) { knows_all(host, facts) }
+      } by {
+        answers_bring_every_fact(hosts, history, id, later)
+      }
+    }
   }
 }
 
@@ -222,6 +351,7 @@ pub spec fn differ_only_at(before: [Host], after: [Host], id: Int) -> Bool {
 
 pub spec fn forgets_nothing(before: Host, after: Host) -> Bool {
   after.record.entries.size == before.record.entries.size
+    and has_all(after.record.retired, before.record.retired)
     and every x in 0..before.record.entries.size {
       joined(before, x) <= joined(after, x)
         and mourned(before, x) <= mourned(after, x)
@@ -229,17 +359,53 @@ pub spec fn forgets_nothing(before: Host, after: Host) -> Bool {
     }
 }
 
+proof fn host_stays_past(before: Host, after: Host, facts: [Fact]) {
+  require forgets_nothing(before, after)
+  claim every at in 0..facts.size {
+    if knows_past(before, facts, at) { knows_past(after, facts, at) }
+  }
+
+  prove every count in 0..=facts.size {
+    if knows_first(before, facts, count) { knows_first(after, facts, count) }
+  }
+}
+
 // A step that settles no fact and sends nothing only has to leave its own host sound.
-pub proof fn one_host_changes(before: [Host], after: [Host], history: History, id: Int) {
-  require is_safe(before, history), differ_only_at(before, after, id)
-  require forgets_nothing(before[id], after[id]), is_sound_host(after[id], after, history)
+proof fn one_host_learns(before: [Host], after: [Host], history: History, id: Int, source: Int) {
+  require is_safe(before, history), retirement.is_step(before, after, id, source)
+  require is_sound_host(after[id], after, history), has_inherited(after[id], history.facts)
   require before[id].run <= after[id].run, ended(before[id]) <= ended(after[id])
   claim is_safe(after, history)
+
+  prove every report in history.sent { are_retired(report.retired, before) }
+
+  retirement.one_host_changes(before, after, history, id, source)
+  prove is_handed_down(after, history)
+  prove every x in 0..after.size { is_sound_host(after[x], after, history) }
+  prove every report in history.sent { is_sound_report(report, after, history.facts) }
+}
+
+// The same, for a step in which the host gets no report. Only an available one may mourn.
+pub proof fn one_host_changes(before: [Host], after: [Host], history: History, id: Int) {
+  require is_safe(before, history), retirement.is_step(before, after, id, id)
+  require is_sound_host(after[id], after, history)
+  require before[id].run <= after[id].run, ended(before[id]) <= ended(after[id])
+  require after[id].phase is :available
+    or every x in 0..before.size { mourned(after[id], x) == mourned(before[id], x) }
+  claim is_safe(after, history)
+
+  host_stays_past(before[id], after[id], history.facts)
+  prove has_inherited(before[id], history.facts)
+  prove after[id].phase is not :available
+    or knows_first(after[id], history.facts, history.facts.size)
+  one_host_learns(before, after, history, id, id)
 }
 
 pub spec fn is_snapshot(report: Report, host: Host) -> Bool {
   report.from == host.id
     and report.updates.size == host.record.entries.size
+    and has_all(report.retired, host.record.retired)
+    and has_all(host.record.retired, report.retired)
     and every x in 0..report.updates.size {
       says_joined(report, x) == joined(host, x)
         and says_mourned(report, x) == mourned(host, x)
@@ -250,12 +416,23 @@ pub spec fn is_snapshot(report: Report, host: Host) -> Bool {
 pub proof fn report_is_sent(hosts: [Host], history: History, report: Report) {
   require is_safe(hosts, history), report.from < hosts.size, is_snapshot(report, hosts[report.from])
   claim is_safe(hosts, History { ..history, sent: history.sent + [report] })
+
+  retirement.report_is_sent(hosts, history, report)
+  prove has_inherited(hosts[report.from], history.facts)
+  prove every count in 0..=history.facts.size {
+    if knows_first(hosts[report.from], history.facts, count) {
+      tells_first(report, history.facts, count)
+    }
+  }
+
+  prove bequeaths(report, history.facts)
+  prove is_handed_down(hosts, History { ..history, sent: history.sent + [report] })
 }
 
-// Whether everyone that a host lists has stored the fact, as has the host itself.
+// Whether every remaining host that a host lists has stored the fact, as has the host itself.
 pub spec fn is_stored_by_listed(fact: Fact, hosts: [Host], host: Host) -> Bool {
   every x in 0..hosts.size {
-    if x == host.id or lists(host, x) { knows(hosts[x], fact) }
+    if x == host.id or (lists(host, x) and not hosts[x].is_retired) { knows(hosts[x], fact) }
   }
 }
 
@@ -268,46 +445,227 @@ pub spec fn has_heard_witness(host: Host, fact: Fact, sent: [Report]) -> Bool {
   }
 }
 
+// Whether the list begins with the same facts, some of which may have been given up since.
+spec fn follows(later: [Fact], facts: [Fact]) -> Bool {
+  facts.size <= later.size and every at, fact in facts {
+    later[at] == Fact { ..fact, given_up: later[at].given_up }
+      and (fact.given_up == 0 or later[at].given_up == fact.given_up)
+  }
+}
+
+proof fn host_has_still_inherited(host: Host, facts: [Fact], later: [Fact]) {
+  require follows(later, facts), has_inherited(host, facts)
+  require every at in facts.size..later.size {
+    mourned(host, later[at].witness) < later[at].witness_run
+  }
+
+  claim has_inherited(host, later)
+
+  prove every count in 0..=facts.size {
+    if knows_first(host, facts, count) { knows_first(host, later, count) }
+  }
+}
+
+proof fn report_still_bequeaths(report: Report, facts: [Fact], later: [Fact]) {
+  require follows(later, facts), bequeaths(report, facts)
+  require every at in facts.size..later.size {
+    says_mourned(report, later[at].witness) < later[at].witness_run
+  }
+
+  claim bequeaths(report, later)
+
+  prove every count in 0..=facts.size {
+    if tells_first(report, facts, count) { tells_first(report, later, count) }
+  }
+}
+
+// Adding a fact whose witness nobody has outlived, or giving facts up, leaves the others handed
+// down.
+proof fn facts_stay_handed_down(hosts: [Host], history: History, later: [Fact]) {
+  require is_safe(hosts, history), follows(later, history.facts)
+  require every at in history.facts.size..later.size {
+    every host in hosts { mourned(host, later[at].witness) < later[at].witness_run }
+  }
+
+  claim is_handed_down(hosts, History { ..history, facts: later })
+
+  prove every id in 0..hosts.size { has_inherited(hosts[id], later) } by {
+    host_has_still_inherited(hosts[id], history.facts, later)
+  }
+
+  prove every report in history.sent { bequeaths(report, later) } by {
+    prove is_sound_report(report, hosts, history.facts)
+    report_still_bequeaths(report, history.facts, later)
+  }
+}
+
+// Whether nobody has outlived the fact's witness, which has stored it and is known to have joined.
+pub spec fn is_witnessed(fact: Fact, hosts: [Host], facts: [Fact]) -> Bool {
+  0 <= fact.witness < hosts.size
+    and knows(hosts[fact.witness], fact)
+    and (every host in hosts { mourned(host, fact.witness) < fact.witness_run })
+    and if fact.is_common {
+      every x in 0..hosts.size { hosts[x].is_retired or knows(hosts[x], fact) }
+    } else {
+      has_served(facts, facts.size, fact.witness, fact.witness_run)
+    }
+}
+
 pub proof fn fact_is_settled(hosts: [Host], history: History, id: Int, fact: Fact) {
-  require is_safe(hosts, history), 0 <= id < hosts.size, fact.host == id
-  require is_survivor(Survivor { host: fact.witness, run: fact.witness_run }, hosts, history.facts)
+  require is_safe(hosts, history), 0 <= id < hosts.size, hosts[id].phase is not :off
+  require fact.host == id, fact.joined == 1 or fact.posts == 0, fact.given_up == 0
+  require is_witnessed(fact, hosts, history.facts)
   require knows_all(hosts[id], history.facts), is_stored_by_listed(fact, hosts, hosts[id])
   require has_heard_witness(hosts[id], fact, history.sent)
   claim is_safe(hosts, History { ..history, facts: history.facts + [fact] })
+
+  later = History { ..history, facts: history.facts + [fact] }
+  prove is_sound_host(hosts[id], hosts, history)
+  retirement.fact_is_settled(hosts, history, fact)
+  facts_stay_handed_down(hosts, history, later.facts)
+  prove has_witnesses(later.facts, hosts.size)
+
+  // The host lists everyone who's available, and everyone whose join it has heard of and who's on.
+  prove every x in 0..hosts.size {
+    if hosts[x].phase is not :off and joined(hosts[id], x) >= hosts[x].run { knows(hosts[x], fact) }
+  }
+
+  prove every x in 0..hosts.size { is_sound_host(hosts[x], hosts, later) } by {
+    prove is_sound_host(hosts[x], hosts, history)
+    prove hosts[x].phase is not :available or joined(hosts[id], x) >= hosts[x].run
+  }
+
+  prove every report in history.sent { passes_on(report, fact, hosts) } by {
+    prove is_sound_report(report, hosts, history.facts)
+  }
+}
+
+pub spec fn join_fact(host: Host, witness: Survivor, is_common: Bool) -> Fact {
+  Fact {
+    host: host.id,
+    joined: host.run,
+    posts: 0,
+    witness: witness.host,
+    witness_run: witness.run,
+    is_common,
+    given_up: 0,
+  }
+}
+
+// Whether a returning host that has joined may become available, now that these are the facts.
+pub spec fn is_ready(hosts: [Host], history: History, id: Int, survivor: Survivor) -> Bool {
+  0 <= id < hosts.size
+    and is_safe(hosts, history)
+    and is_survivor(survivor, hosts, history.facts)
+    and knows_all(hosts[id], history.facts)
+    and has_served(history.facts, history.facts.size, id, hosts[id].run)
 }
 
 // A returning host's join is settled once it has every answer. The survivor is the witness.
-pub proof fn join_is_settled(hosts: [Host], history: History, id: Int, fact: Fact) {
-  require is_safe(hosts, history), 0 <= id < hosts.size
-  require hosts[id].phase is not :off, has_all_answers(hosts[id])
-  require fact.host == id, fact.joined == hosts[id].run == joined(hosts[id], id), fact.posts == 0
-  require is_survivor(Survivor { host: fact.witness, run: fact.witness_run }, hosts, history.facts)
-  claim is_safe(hosts, History { ..history, facts: history.facts + [fact] })
-  claim knows_all(hosts[id], history.facts + [fact])
+pub proof fn join_is_settled(hosts: [Host], history: History, id: Int, survivor: Survivor) {
+  require is_safe(hosts, history), 0 <= id < hosts.size, is_survivor(survivor, hosts, history.facts)
+  require hosts[id].phase is not :off, has_listed_answers(hosts[id])
+  require hosts[id].run == joined(hosts[id], id)
+  claim is_ready(
+    hosts,
+    History { ..history, facts: history.facts + [join_fact(hosts[id], survivor, false)] },
+    id,
+    survivor,
+  )
 
   host = hosts[id]
-  answers_bring_every_fact(hosts, history, id, history.facts.size)
+  fact = join_fact(host, survivor, false)
+  answers_bring_every_fact(hosts, history, id, 0)
   prove is_sound_host(host, hosts, history)
   prove lists(host, fact.witness)
 
   // Each confirmation shows that its host stored the join.
-  prove is_stored_by_listed(fact, hosts, host)
+  prove every x in 0..hosts.size {
+    if x == id or lists(host, x) { knows(hosts[x], fact) }
+  }
+
   prove has_heard_witness(host, fact, history.sent)
 
   // From here, a join is settled just as a post is.
   fact_is_settled(hosts, history, id, fact)
+  prove (history.facts + [fact])[history.facts.size] == fact
+}
+
+proof fn lost_facts_are_given_up(hosts: [Host], history: History) {
+  require is_safe(hosts, history)
+  claim is_safe(hosts, History { ..history, facts: giving_up_lost(history.facts, hosts) })
+
+  facts = history.facts
+  later = History { ..history, facts: giving_up_lost(facts, hosts) }
+  retirement.lost_facts_are_given_up(hosts, history)
+  prove follows(later.facts, facts)
+  facts_stay_handed_down(hosts, history, later.facts)
+  prove has_witnesses(later.facts, hosts.size)
+
+  // An available host knows of its own join, so that isn't lost.
+  prove every x in 0..hosts.size { is_sound_host(hosts[x], hosts, later) } by {
+    prove is_sound_host(hosts[x], hosts, history)
+    prove is_informed(hosts[x], later.facts)
+  }
+
+  prove every report in history.sent { is_sound_report(report, hosts, later.facts) } by {
+    prove is_sound_report(report, hosts, facts)
+    prove every at in 0..facts.size { passes_on(report, later.facts[at], hosts) } by {
+      prove passes_on(report, facts[at], hosts)
+    }
+  }
+}
+
+// A host that has asked everyone is the witness of its own join, and the new survivor.
+pub proof fn common_join_is_settled(hosts: [Host], history: History, id: Int, survivor: Survivor) {
+  require is_safe(hosts, history), 0 <= id < hosts.size
+  require hosts[id].phase is not :off, has_fresh_answers(hosts[id])
+  require survivor.host == id, survivor.run == hosts[id].run == joined(hosts[id], id)
+  claim is_ready(
+    hosts,
+    History {
+      ..history,
+      facts: giving_up_lost(history.facts, hosts) + [join_fact(hosts[id], survivor, true)],
+    },
+    id,
+    survivor,
+  )
+
+  host = hosts[id]
+  fact = join_fact(host, survivor, true)
+  later = History { ..history, facts: giving_up_lost(history.facts, hosts) }
+  prove is_sound_host(host, hosts, history)
+  prove every at in 0..later.facts.size {
+    knows(host, later.facts[at]) or later.facts[at].given_up > 0
+  } by {
+    retirement.fresh_answers_bring(hosts, history, id, history.facts[at])
+  }
+
+  // Each answer shows that its host stored the join.
+  prove every x in 0..hosts.size { hosts[x].is_retired or knows(hosts[x], fact) } by {
+    prove x == id or hosts[x].is_retired or has_fresh_confirmation(host, history.sent, x)
+  }
+
+  prove has_heard_witness(host, fact, history.sent)
+  prove is_witnessed(fact, hosts, later.facts)
+  lost_facts_are_given_up(hosts, history)
+  fact_is_settled(hosts, later, id, fact)
+  prove (later.facts + [fact])[later.facts.size] == fact
 }
 
 // Whether a host's record and peers are what `Host.receive_report` may leave.
 pub spec fn has_received(before: Host, after: Host, report: Report) -> Bool {
   after.run == before.run
     and after.phase == before.phase
+    and after.is_retired == before.is_retired
     and after.peers.size == before.peers.size
     and forgets_nothing(before, after)
     and (after.record == before.record or includes(after, report))
+    and (every x in after.record.retired { before.record.retired.has(x) or report.retired.has(x) })
     and every x in 0..before.peers.size {
       joined(after, x) <= max(joined(before, x), says_joined(report, x))
         and mourned(after, x) <= max(mourned(before, x), says_mourned(report, x))
+        and posts(after, x) <= max(posts(before, x), says_posts(report, x))
         and noticed(after, x) == noticed(before, x)
         and (own_posts_at(after, x) == own_posts_at(before, x)
           or (x == report.from and own_posts_at(after, x) == says_posts(report, before.id)))
@@ -315,7 +673,28 @@ pub spec fn has_received(before: Host, after: Host, report: Report) -> Bool {
           or (x == report.from
             and says_joined(report, before.id) == before.run
             and includes(after, report)))
+        and (not is_answered_by(after, x)
+          or (is_answered_by(before, x) and has_all(before.record.retired, after.record.retired))
+          or (x == report.from
+            and says_joined(report, before.id) == before.run
+            and includes(after, report)
+            and has_all(report.retired, after.record.retired)))
     }
+}
+
+proof fn report_hands_down(before: Host, after: Host, report: Report, facts: [Fact]) {
+  require has_received(before, after, report),
+    has_inherited(before, facts),
+    bequeaths(report, facts)
+  require report.updates.size == before.record.entries.size == before.peers.size
+  claim has_inherited(after, facts)
+
+  host_stays_past(before, after, facts)
+  prove every count in 0..=facts.size {
+    if includes(after, report) and tells_first(report, facts, count) {
+      knows_first(after, facts, count)
+    }
+  }
 }
 
 pub proof fn report_arrives(
@@ -327,10 +706,16 @@ pub proof fn report_arrives(
 ) {
   require is_safe(before, history), differ_only_at(before, after, id)
   require history.sent.has(report), has_received(before[id], after[id], report)
+  require report.from < before.size, not before[report.from].is_retired
   claim is_safe(after, history)
 
   prove is_sound_report(report, before, history.facts)
+  prove is_sound_host(before[id], before, history)
   prove is_confirmed_truly(after[id], history.sent)
+  prove is_answered_truly(after[id], history.sent)
 
-  one_host_changes(before, after, history, id)
+  prove has_inherited(before[id], history.facts) and bequeaths(report, history.facts)
+
+  report_hands_down(before[id], after[id], report, history.facts)
+  one_host_learns(before, after, history, id, report.from)
 }

@@ -1,7 +1,7 @@
 // Drives a cluster through a series of actions, and delivers its packets in an order that a seed
 // decides.
 import random
-import ./cluster { Cluster, Packet, has_available_host, is_at_rest }
+import ./cluster { Cluster, Packet, are_retired_alike, has_available_host, is_at_rest }
 import ./narrator { Narrator }
 import ./progress
 import ./record { HostId }
@@ -29,6 +29,13 @@ pub type Simulation {
 }
   // The user is told each time that the board closes or reopens, and at no other time.
   claim @narrator.told_open == has_available_host(@cluster.hosts)
+
+  // The user is told of every post that's lost, and of no other.
+  claim every receipt in @cluster.lost { @narrator.told_lost.has(receipt) }
+  claim every receipt in @narrator.told_lost { @cluster.lost.has(receipt) }
+
+  // Some host always remains.
+  claim any host in @cluster.hosts { not host.is_retired }
 
   // No crash notice or report that's needed is lost, even on a held link.
   claim progress.notices_flow(@cluster.hosts, @cluster.in_flight)
@@ -89,6 +96,10 @@ pub fn Simulation.play(edit self, action: Action, max_deliveries: Size? = none) 
     delivered += 1
   }
 
+  prove if max_deliveries is none and @held.is_empty() and @cluster.in_flight.size > 0 {
+    not @holds_back(@cluster.in_flight[0])
+  }
+
   if action is :status { @narrator.show_status(@cluster) }
   @narrator.explain(@cluster, repeats_waits: action is :on(_) | :off(_) | :retire(_) | :status)
   @narrator.take_story()
@@ -106,6 +117,7 @@ fn Simulation.switch_on(edit self, id: HostId) {
 
 // They all go off before any of them hears of another's crash.
 fn Simulation.switch_off(edit self, ids: [HostId]) {
+  claim are_retired_alike(old @cluster.hosts, @cluster.hosts)
   claim if are_idle(old @cluster.hosts) { are_idle(@cluster.hosts) }
 
   was_open = @cluster.is_open()
@@ -124,12 +136,30 @@ fn Simulation.switch_off(edit self, ids: [HostId]) {
 }
 
 fn Simulation.retire(edit self, ids: [HostId]) {
+  claim if are_idle(old @cluster.hosts) { are_idle(@cluster.hosts) }
+
+  // Just the named hosts are retired, unless none would be left.
+  spec leaves_one = any id, host in (old @cluster).hosts { not host.is_retired and not ids.has(id) }
+  claim @cluster.hosts.size == old @cluster.hosts.size and every id, host in @cluster.hosts {
+    host.is_retired == ((old @cluster.hosts)[id].is_retired or (leaves_one and ids.has(id)))
+  }
+
   if @cluster.hosts.all(host => host.is_retired or ids.has(host.id)) {
     return @narrator.refused_to_retire_all()
   }
 
   @switch_off(Set.of(ids).keys().filter(id => @cluster.hosts[id].phase is not :off))
-  for id in ids {
+  for at, id in ids {
+    invariant if are_idle(old @cluster.hosts) { are_idle(@cluster.hosts) }
+    invariant @narrator.told_open == has_available_host(@cluster.hosts)
+    invariant every receipt in @narrator.told_lost { @cluster.lost.has(receipt) }
+    invariant progress.notices_flow(@cluster.hosts, @cluster.in_flight)
+    invariant progress.reports_flow(@cluster.hosts, @cluster.in_flight)
+    invariant @cluster.hosts.size == old @cluster.hosts.size
+      and every other, host in @cluster.hosts {
+        host.is_retired == ((old @cluster.hosts)[other].is_retired or ids[..at].has(other))
+      }
+
     if @cluster.hosts[id].is_retired {
       @narrator.already(id, "retired")
     } else {
