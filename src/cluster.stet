@@ -173,8 +173,6 @@ pub fn Cluster.retire(edit self, id: HostId) {
   proof safety.one_host_changes(old @hosts, @hosts, @history, id)
   @in_flight.retain(packet => packet.from != id or packet.body is not :report(_))
   @lost = @receipts.filter(receipt => not survives(receipt, @hosts))
-  prove every receipt in @receipts { @lost.has(receipt) == not is_kept(receipt, @hosts) }
-  prove every receipt in old @lost { @lost.has(receipt) }
   prove every packet in old @in_flight { packet.body is :report(_) or @in_flight.has(packet) }
   spec hosts = @hosts
   spec packets = @in_flight
@@ -213,6 +211,7 @@ pub fn Cluster.post(edit self, id: HostId, text: Str) {
   claim copies.posts_from(@hosts[id], id).last()?.text == text
 
   @hosts[id].take_post(text)
+  proof progress.host_has_news(old @hosts, @hosts, @history, @in_flight, id)
   proof safety.one_host_changes(old @hosts, @hosts, @history, id)
 }
 
@@ -337,6 +336,7 @@ pub fn Cluster.work(edit self, id: HostId) -> Duty? {
 
 fn Cluster.join(edit self, id: HostId) {
   @hosts[id].join()
+  proof progress.host_has_news(old @hosts, @hosts, @history, @in_flight, id)
   proof safety.one_host_changes(old @hosts, @hosts, @history, id)
 }
 
@@ -384,6 +384,7 @@ fn Cluster.mourn(edit self, id: HostId, other: HostId) {
   proved require id < @hosts.size and other < @hosts.size and @hosts[id].should_mourn(other)
 
   @hosts[id].mourn(other)
+  proof progress.host_has_news(old @hosts, @hosts, @history, @in_flight, id)
   @survivor = proof_only(Survivor { host: id, run: @hosts[id].run })
   proof safety.one_host_changes(old @hosts, @hosts, @history, id)
 }
@@ -462,20 +463,12 @@ proof fn lost_post_stays_lost(
   claim not is_kept(receipt, after)
 
   counting_posts_is_enough(before, receipt)
-  prove safety.includes(before[report.from], report)
-  prove safety.says_posts(report, receipt.host) <= receipt.position
-  prove after[id].is_retired or safety.posts(after[id], receipt.host) <= receipt.position
 }
 
 proof fn kept_post_is_held(hosts: [Host], history: History, id: Int, receipt: Receipt) {
   require safety.is_safe(hosts, history), 0 <= id < hosts.size, hosts[id].phase is :available
   require is_original(receipt, hosts), is_settled(receipt, history.facts)
   claim holds(hosts[id], receipt) or not is_kept(receipt, hosts)
-
-  counting_posts_is_enough(hosts, receipt)
-  prove every fact in history.facts {
-    safety.knows(hosts[id], fact) or retirement.is_lost(fact, hosts)
-  }
 }
 
 // The board that an available host shows has every acknowledged post that isn't lost, under the

@@ -358,8 +358,7 @@ pub proof fn notice_arrives(
 pub spec fn has_news(before: Host, after: Host) -> Bool {
   after.run == before.run
     and (after.phase == before.phase or (before.phase is :returning and after.phase is :available))
-    and after.record.entries == before.record.entries
-    and has_all(after.record.retired, before.record.retired)
+    and safety.forgets_nothing(before, after)
     and after.peers.size == before.peers.size
     and every x in 0..before.peers.size {
       heard(after, x) == heard(before, x)
@@ -373,7 +372,8 @@ pub spec fn has_news(before: Host, after: Host) -> Bool {
     }
 }
 
-// A host that hears of a retirement drops its fresh answers, but only from hosts that have yet to.
+// Such a change leaves nobody uninformed. A host that hears of a retirement drops its fresh
+// answers, but those came from hosts that have yet to hear of it, and that will then answer again.
 pub proof fn host_has_news(
   before: [Host],
   after: [Host],
@@ -401,10 +401,6 @@ pub proof fn host_has_news(
       if a != id and informs(before[a], before[id], packets) {
         informs(after[a], after[id], packets)
       }
-    }
-
-    prove every b in 0..after.size {
-      if b != id and is_on(before[b]) { informs(after[id], after[b], packets) }
     }
   }
 }

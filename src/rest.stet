@@ -105,8 +105,6 @@ pub proof fn needs_an_answer(hosts: [Host], history: History, survivor: safety.S
   require 0 <= id < hosts.size, hosts[id].phase is :returning, is_idle(hosts[id])
   claim not safety.has_all_answers(hosts[id])
 
-  prove safety.is_sound_host(hosts[id], hosts, history)
-
   if safety.has_listed_answers(hosts[id]) { safety.answers_bring_every_fact(hosts, history, id, 0) }
 }
 

@@ -96,18 +96,9 @@ proof fn fact_stays_accounted_for(
   // What's lost stays lost.
   prove if is_lost(fact, before) { is_lost(fact, after) }
   prove every gone: List<HostId> { outlasts(fact, gone, after, sent) } by {
-    if are_retired(gone, before) {
-      prove outlasts(fact, gone, before, sent)
-      prove every x in 0..before.size {
-        if is_heir(x, fact, gone, before, sent) { is_heir(x, fact, gone, after, sent) }
-      }
-    } else if are_retired(gone, after) {
+    if are_retired(gone, after) and not are_retired(gone, before) {
       // This step retires the last of them, so no report knows of them all yet.
       prove safety.is_among(id, gone) and not before[id].is_retired
-      prove every report in sent { not has_all(report.retired, gone) }
-      prove every x in 0..after.size {
-        if not after[x].is_retired and knows(after[x], fact) { is_heir(x, fact, gone, after, sent) }
-      }
     }
   }
 }
@@ -136,24 +127,12 @@ pub proof fn report_is_sent(hosts: [Host], history: History, report: Report) {
   require accounts_for_all(hosts, history), report.from < hosts.size
   require safety.is_snapshot(report, hosts[report.from])
   claim accounts_for_all(hosts, History { ..history, sent: history.sent + [report] })
-
-  sent = history.sent + [report]
-  prove every fact in history.facts { has_heirs(fact, hosts, sent) } by {
-    prove every gone: List<HostId> { outlasts(fact, gone, hosts, sent) } by {
-      prove outlasts(fact, gone, hosts, history.sent)
-      prove every x in 0..hosts.size {
-        if is_heir(x, fact, gone, hosts, history.sent) { is_heir(x, fact, gone, hosts, sent) }
-      }
-    }
-  }
 }
 
 pub proof fn fact_is_settled(hosts: [Host], history: History, fact: Fact) {
   require accounts_for_all(hosts, history), is_kept_at_home(fact, hosts)
   require not hosts[fact.host].is_retired, fact.given_up == 0
   claim accounts_for_all(hosts, History { ..history, facts: history.facts + [fact] })
-
-  prove has_heirs(fact, hosts, history.sent)
 }
 
 // The facts, with those that are lost given up from now on.
@@ -165,23 +144,9 @@ pub spec fn giving_up_lost(facts: [Fact], hosts: [Host]) -> [Fact] {
   })
 }
 
-proof fn lost_fact_is_given_up(hosts: [Host], sent: [Report], fact: Fact, count: Int) {
-  require is_accounted_for(fact, hosts, sent), is_lost(fact, hosts)
-  claim is_accounted_for(Fact { ..fact, given_up: count }, hosts, sent)
-
-  prove is_lost(Fact { ..fact, given_up: count }, hosts)
-}
-
 pub proof fn lost_facts_are_given_up(hosts: [Host], history: History) {
   require accounts_for_all(hosts, history)
   claim accounts_for_all(hosts, History { ..history, facts: giving_up_lost(history.facts, hosts) })
-
-  facts = giving_up_lost(history.facts, hosts)
-  prove every at in 0..facts.size { is_accounted_for(facts[at], hosts, history.sent) } by {
-    if is_lost(history.facts[at], hosts) {
-      lost_fact_is_given_up(hosts, history.sent, history.facts[at], facts.size)
-    }
-  }
 }
 
 // The argument at the top of this file.
@@ -193,14 +158,9 @@ pub proof fn fresh_answers_bring(hosts: [Host], history: History, id: Int, fact:
   host = hosts[id]
   gone = host.record.retired
   prove safety.is_sound_host(host, hosts, history)
-  prove is_accounted_for(fact, hosts, history.sent)
   if safety.is_among(fact.host, gone) {
+    // The fact's heir is this host, or one that has answered it.
     prove outlasts(fact, gone, hosts, history.sent)
-    prove every x in 0..hosts.size {
-      if is_heir(x, fact, gone, hosts, history.sent) { knows(host, fact) }
-    } by {
-      prove x == id or safety.has_fresh_confirmation(host, history.sent, x)
-    }
   } else {
     prove fact.host == id or safety.has_fresh_confirmation(host, history.sent, fact.host)
   }

@@ -324,7 +324,6 @@ pub proof fn answers_bring_every_fact(hosts: [Host], history: History, id: Int, 
   (host, facts) = (hosts[id], history.facts)
   if count < facts.size {
     fact = facts[count]
-    prove is_sound_host(host, hosts, history) and has_inherited(host, facts)
 
     // The witness joined by an earlier fact, so the host either lists it or mourns it.
     prove fact.is_common or joined(host, fact.witness) >= fact.witness_run
@@ -364,10 +363,6 @@ proof fn host_stays_past(before: Host, after: Host, facts: [Fact]) {
   claim every at in 0..facts.size {
     if knows_past(before, facts, at) { knows_past(after, facts, at) }
   }
-
-  prove every count in 0..=facts.size {
-    if knows_first(before, facts, count) { knows_first(after, facts, count) }
-  }
 }
 
 // A step that settles no fact and sends nothing only has to leave its own host sound.
@@ -377,10 +372,7 @@ proof fn one_host_learns(before: [Host], after: [Host], history: History, id: In
   require before[id].run <= after[id].run, ended(before[id]) <= ended(after[id])
   claim is_safe(after, history)
 
-  prove every report in history.sent { are_retired(report.retired, before) }
-
   retirement.one_host_changes(before, after, history, id, source)
-  prove is_handed_down(after, history)
   prove every x in 0..after.size { is_sound_host(after[x], after, history) }
   prove every report in history.sent { is_sound_report(report, after, history.facts) }
 }
@@ -395,7 +387,6 @@ pub proof fn one_host_changes(before: [Host], after: [Host], history: History, i
   claim is_safe(after, history)
 
   host_stays_past(before[id], after[id], history.facts)
-  prove has_inherited(before[id], history.facts)
   prove after[id].phase is not :available
     or knows_first(after[id], history.facts, history.facts.size)
   one_host_learns(before, after, history, id, id)
@@ -418,14 +409,12 @@ pub proof fn report_is_sent(hosts: [Host], history: History, report: Report) {
   claim is_safe(hosts, History { ..history, sent: history.sent + [report] })
 
   retirement.report_is_sent(hosts, history, report)
-  prove has_inherited(hosts[report.from], history.facts)
   prove every count in 0..=history.facts.size {
     if knows_first(hosts[report.from], history.facts, count) {
       tells_first(report, history.facts, count)
     }
   }
 
-  prove bequeaths(report, history.facts)
   prove is_handed_down(hosts, History { ..history, sent: history.sent + [report] })
 }
 
@@ -453,32 +442,6 @@ spec fn follows(later: [Fact], facts: [Fact]) -> Bool {
   }
 }
 
-proof fn host_has_still_inherited(host: Host, facts: [Fact], later: [Fact]) {
-  require follows(later, facts), has_inherited(host, facts)
-  require every at in facts.size..later.size {
-    mourned(host, later[at].witness) < later[at].witness_run
-  }
-
-  claim has_inherited(host, later)
-
-  prove every count in 0..=facts.size {
-    if knows_first(host, facts, count) { knows_first(host, later, count) }
-  }
-}
-
-proof fn report_still_bequeaths(report: Report, facts: [Fact], later: [Fact]) {
-  require follows(later, facts), bequeaths(report, facts)
-  require every at in facts.size..later.size {
-    says_mourned(report, later[at].witness) < later[at].witness_run
-  }
-
-  claim bequeaths(report, later)
-
-  prove every count in 0..=facts.size {
-    if tells_first(report, facts, count) { tells_first(report, later, count) }
-  }
-}
-
 // Adding a fact whose witness nobody has outlived, or giving facts up, leaves the others handed
 // down.
 proof fn facts_stay_handed_down(hosts: [Host], history: History, later: [Fact]) {
@@ -489,14 +452,7 @@ proof fn facts_stay_handed_down(hosts: [Host], history: History, later: [Fact]) 
 
   claim is_handed_down(hosts, History { ..history, facts: later })
 
-  prove every id in 0..hosts.size { has_inherited(hosts[id], later) } by {
-    host_has_still_inherited(hosts[id], history.facts, later)
-  }
-
-  prove every report in history.sent { bequeaths(report, later) } by {
-    prove is_sound_report(report, hosts, history.facts)
-    report_still_bequeaths(report, history.facts, later)
-  }
+  prove every id in 0..hosts.size { has_inherited(hosts[id], later) }
 }
 
 // Whether nobody has outlived the fact's witness, which has stored it and is known to have joined.
@@ -520,23 +476,12 @@ pub proof fn fact_is_settled(hosts: [Host], history: History, id: Int, fact: Fac
   claim is_safe(hosts, History { ..history, facts: history.facts + [fact] })
 
   later = History { ..history, facts: history.facts + [fact] }
-  prove is_sound_host(hosts[id], hosts, history)
   retirement.fact_is_settled(hosts, history, fact)
   facts_stay_handed_down(hosts, history, later.facts)
-  prove has_witnesses(later.facts, hosts.size)
 
   // The host lists everyone who's available, and everyone whose join it has heard of and who's on.
   prove every x in 0..hosts.size {
     if hosts[x].phase is not :off and joined(hosts[id], x) >= hosts[x].run { knows(hosts[x], fact) }
-  }
-
-  prove every x in 0..hosts.size { is_sound_host(hosts[x], hosts, later) } by {
-    prove is_sound_host(hosts[x], hosts, history)
-    prove hosts[x].phase is not :available or joined(hosts[id], x) >= hosts[x].run
-  }
-
-  prove every report in history.sent { passes_on(report, fact, hosts) } by {
-    prove is_sound_report(report, hosts, history.facts)
   }
 }
 
@@ -588,7 +533,6 @@ pub proof fn join_is_settled(hosts: [Host], history: History, id: Int, survivor:
 
   // From here, a join is settled just as a post is.
   fact_is_settled(hosts, history, id, fact)
-  prove (history.facts + [fact])[history.facts.size] == fact
 }
 
 proof fn lost_facts_are_given_up(hosts: [Host], history: History) {
@@ -598,22 +542,10 @@ proof fn lost_facts_are_given_up(hosts: [Host], history: History) {
   facts = history.facts
   later = History { ..history, facts: giving_up_lost(facts, hosts) }
   retirement.lost_facts_are_given_up(hosts, history)
-  prove follows(later.facts, facts)
   facts_stay_handed_down(hosts, history, later.facts)
-  prove has_witnesses(later.facts, hosts.size)
 
   // An available host knows of its own join, so that isn't lost.
-  prove every x in 0..hosts.size { is_sound_host(hosts[x], hosts, later) } by {
-    prove is_sound_host(hosts[x], hosts, history)
-    prove is_informed(hosts[x], later.facts)
-  }
-
-  prove every report in history.sent { is_sound_report(report, hosts, later.facts) } by {
-    prove is_sound_report(report, hosts, facts)
-    prove every at in 0..facts.size { passes_on(report, later.facts[at], hosts) } by {
-      prove passes_on(report, facts[at], hosts)
-    }
-  }
+  prove every x in 0..hosts.size { is_sound_host(hosts[x], hosts, later) }
 }
 
 // A host that has asked everyone is the witness of its own join, and the new survivor.
@@ -634,7 +566,6 @@ pub proof fn common_join_is_settled(hosts: [Host], history: History, id: Int, su
   host = hosts[id]
   fact = join_fact(host, survivor, true)
   later = History { ..history, facts: giving_up_lost(history.facts, hosts) }
-  prove is_sound_host(host, hosts, history)
   prove every at in 0..later.facts.size {
     knows(host, later.facts[at]) or later.facts[at].given_up > 0
   } by {
@@ -642,15 +573,10 @@ pub proof fn common_join_is_settled(hosts: [Host], history: History, id: Int, su
   }
 
   // Each answer shows that its host stored the join.
-  prove every x in 0..hosts.size { hosts[x].is_retired or knows(hosts[x], fact) } by {
-    prove x == id or hosts[x].is_retired or has_fresh_confirmation(host, history.sent, x)
-  }
+  prove every x in 0..hosts.size { hosts[x].is_retired or knows(hosts[x], fact) }
 
-  prove has_heard_witness(host, fact, history.sent)
-  prove is_witnessed(fact, hosts, later.facts)
   lost_facts_are_given_up(hosts, history)
   fact_is_settled(hosts, later, id, fact)
-  prove (later.facts + [fact])[later.facts.size] == fact
 }
 
 // Whether a host's record and peers are what `Host.receive_report` may leave.
@@ -688,13 +614,6 @@ proof fn report_hands_down(before: Host, after: Host, report: Report, facts: [Fa
     bequeaths(report, facts)
   require report.updates.size == before.record.entries.size == before.peers.size
   claim has_inherited(after, facts)
-
-  host_stays_past(before, after, facts)
-  prove every count in 0..=facts.size {
-    if includes(after, report) and tells_first(report, facts, count) {
-      knows_first(after, facts, count)
-    }
-  }
 }
 
 pub proof fn report_arrives(
@@ -713,8 +632,6 @@ pub proof fn report_arrives(
   prove is_sound_host(before[id], before, history)
   prove is_confirmed_truly(after[id], history.sent)
   prove is_answered_truly(after[id], history.sent)
-
-  prove has_inherited(before[id], history.facts) and bequeaths(report, history.facts)
 
   report_hands_down(before[id], after[id], report, history.facts)
   one_host_learns(before, after, history, id, report.from)
