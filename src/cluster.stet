@@ -57,7 +57,7 @@ pub type Cluster {
     if reports_flow(old @hosts, old @in_flight) { reports_flow(@hosts, @in_flight) }
   }
 
-  // The rest are why no acknowledged post is lost.
+  // The rest are why an available host has every post that survives.
   claim safety.is_safe(@hosts, @history)
   claim safety.is_survivor(@survivor, @hosts, @history.facts)
   claim every packet in @in_flight { is_genuine(packet, @hosts, @history.sent) }
@@ -105,6 +105,7 @@ pub fn Cluster.new(host_count: Size) -> Cluster {
   require host_count > 0
   claim notices_flow(result.hosts, result.in_flight)
   claim reports_flow(result.hosts, result.in_flight)
+  claim every host in result.hosts { not host.is_retired }
 
   Cluster {
     hosts: List.filled_by(host_count, id => Host(id, host_count)),

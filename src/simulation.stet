@@ -43,6 +43,7 @@ pub type Simulation {
 
 pub fn Simulation.new(names: [Text], seed: Int) -> Simulation {
   claim are_idle(result.cluster.hosts)
+  claim every host in result.cluster.hosts { not host.is_retired }
 
   cluster = Cluster(names.size)
   narrator = Narrator(names, cluster)
@@ -70,9 +71,12 @@ pub fn Simulation.play(edit self, action: Action, max_deliveries: Size? = none) 
       == (action == :hold(link) or ((old @held).has(link) and action != :release(link)))
   }
 
+  // No other action retires a host, so a run with no `retire` never loses a post.
+  claim action is :retire(_) or are_retired_alike(old @cluster.hosts, @cluster.hosts)
+
   match action {
     :on(ids) => for id in ids {
-      invariant are_idle(@cluster.hosts)
+      invariant are_idle(@cluster.hosts) and are_retired_alike(old @cluster.hosts, @cluster.hosts)
 
       @switch_on(id)
     }
@@ -91,6 +95,7 @@ pub fn Simulation.play(edit self, action: Action, max_deliveries: Size? = none) 
   var delivered = 0
   while delivered != max_deliveries and @pick_packet() is some(index) {
     invariant are_idle(@cluster.hosts)
+    invariant action is :retire(_) or are_retired_alike(old @cluster.hosts, @cluster.hosts)
 
     @deliver(index)
     delivered += 1
@@ -106,6 +111,7 @@ pub fn Simulation.play(edit self, action: Action, max_deliveries: Size? = none) 
 }
 
 fn Simulation.switch_on(edit self, id: HostId) {
+  claim are_retired_alike(old @cluster.hosts, @cluster.hosts)
   claim if are_idle(old @cluster.hosts) { are_idle(@cluster.hosts) }
 
   if @cluster.hosts[id].phase is not :off { return @narrator.already(id, "on") }
@@ -213,6 +219,7 @@ fn Simulation.pick_packet(edit self) -> Size? {
 fn Simulation.deliver(edit self, index: Size) {
   // Nothing crosses a held link.
   proved require index < @cluster.in_flight.size and not @holds_back(@cluster.in_flight[index])
+  claim are_retired_alike(old @cluster.hosts, @cluster.hosts)
   claim if are_idle(old @cluster.hosts) { are_idle(@cluster.hosts) }
 
   (from, to) = (@cluster.in_flight[index].from, @cluster.in_flight[index].to)
@@ -227,6 +234,7 @@ fn Simulation.deliver(edit self, index: Size) {
 fn Simulation.finish_work(edit self, id: HostId) {
   claim safety.differ_only_at(old @cluster.hosts, @cluster.hosts, id)
     and is_idle(@cluster.hosts[id])
+  claim are_retired_alike(old @cluster.hosts, @cluster.hosts)
 
   was_open = @cluster.is_open()
   while @cluster.work(id) is some(duty) {
