@@ -2,6 +2,7 @@
 // decides.
 import random
 import ./cluster { Cluster, Packet, are_retired_alike, has_available_host, is_at_rest }
+import ./host { Host }
 import ./narrator { Narrator }
 import ./progress
 import ./record { HostId }
@@ -71,8 +72,9 @@ pub fn Simulation.play(edit self, action: Action, max_deliveries: Size? = none) 
       == (action == :hold(link) or ((old @held).has(link) and action != :release(link)))
   }
 
-  // No other action retires a host, so a run with no `retire` never loses a post.
-  claim action is :retire(_) or are_retired_alike(old @cluster.hosts, @cluster.hosts)
+  // Only `retire` retires a host, so a run without it never loses a post.
+  spec named = if action is :retire(ids) { ids[..] } else { [] }
+  claim retires_just(named, old @cluster.hosts, @cluster.hosts)
 
   match action {
     :on(ids) => for id in ids {
@@ -95,7 +97,7 @@ pub fn Simulation.play(edit self, action: Action, max_deliveries: Size? = none) 
   var delivered = 0
   while delivered != max_deliveries and @pick_packet() is some(index) {
     invariant are_idle(@cluster.hosts)
-    invariant action is :retire(_) or are_retired_alike(old @cluster.hosts, @cluster.hosts)
+    invariant retires_just(named, old @cluster.hosts, @cluster.hosts)
 
     @deliver(index)
     delivered += 1
@@ -141,14 +143,17 @@ fn Simulation.switch_off(edit self, ids: [HostId]) {
   if was_open and not @cluster.is_open() { @narrator.closed() }
 }
 
+// Whether just the named hosts were retired, or none if that would have left no host.
+spec fn retires_just(ids: [HostId], before: [Host], after: [Host]) -> Bool {
+  leaves_one = any id, host in before { not host.is_retired and not ids.has(id) }
+  after.size == before.size and every id, host in after {
+    host.is_retired == (before[id].is_retired or (leaves_one and ids.has(id)))
+  }
+}
+
 fn Simulation.retire(edit self, ids: [HostId]) {
   claim if are_idle(old @cluster.hosts) { are_idle(@cluster.hosts) }
-
-  // Just the named hosts are retired, unless none would be left.
-  spec leaves_one = any id, host in (old @cluster).hosts { not host.is_retired and not ids.has(id) }
-  claim @cluster.hosts.size == old @cluster.hosts.size and every id, host in @cluster.hosts {
-    host.is_retired == ((old @cluster.hosts)[id].is_retired or (leaves_one and ids.has(id)))
-  }
+  claim retires_just(ids, old @cluster.hosts, @cluster.hosts)
 
   if @cluster.hosts.all(host => host.is_retired or ids.has(host.id)) {
     return @narrator.refused_to_retire_all()
