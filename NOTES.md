@@ -33,8 +33,9 @@ None.
 - In a wait, "on, but delayed" means that the host's answer hasn't come. That may be because a link
   is held, or because that host is waiting too.
 - A host that isn't available refuses both posts and reads.
-- A read shows all that the host holds, and neither hides nor marks unacknowledged posts. Such a post
-  stays on the disks that it reached, so it can be read, be missing after a restart, and appear again.
+- A read shows all that the host holds, and neither hides nor marks unacknowledged posts. Such a
+  post stays on the disks that it reached, so it can be read, be missing after a restart, and appear
+  again.
 - A post is stored as it's written, but a tab, another control character or a direction mark in it
   is shown as U+FFFD.
 - A post comes after all that its host held when it was written. Ties go by the order of the hosts.
@@ -63,5 +64,6 @@ None.
 - An answer is fresh if it confirms this return, and its sender knew of every retirement that the
   returning host knows of. So each new retirement makes it ask everyone again.
 - `hold` and `release` still take a retired host, since its links carry the notices.
-- In a random run, a retirement takes the place of a step. The run is cut into N equal stretches, and
-  one remaining host is retired in each, so there are fewer than N only if there are fewer steps.
+- In a random run, a retirement takes the place of a step. The run is cut into N equal stretches,
+  and one remaining host is retired in each, so there are fewer than N only if there are fewer
+  steps.

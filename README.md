@@ -2,7 +2,10 @@
 
 A simulator of a bulletin board that's hosted on home machines. The hosts keep taking posts down to
 a single survivor, and after a total outage they work out whose copy is safe to restart from. It
-explains each restart, and each wait.
+explains each restart, and each wait. A host that's gone for good can be retired.
+
+It's meant for a handful of hosts. There's no limit, but memory grows steeply when many return at
+once: a random run of 120 hosts needs about 4 GB.
 
 ## Running it
 
@@ -10,6 +13,7 @@ explains each restart, and each wait.
     tmp/main run examples/survivor.txt       # plays a script, from a file or standard input
     tmp/main random --steps 40 --seed 3      # makes up outages, posts and delays
     tmp/main random eve finn gus             # the same, with your own hosts
+    tmp/main random --retire 2               # also retires up to 2 hosts along the way
 
 This is part of what the first prints:
 
@@ -33,51 +37,79 @@ every message that isn't held arrives, in an order that `--seed` decides.
 | `hosts NAME...` | Comes first, and names the hosts. They all start out available. |
 | `off HOST...` | Switches them off at the same moment. |
 | `on HOST...` | Switches them back on. |
+| `retire HOST...` | Ends them and their disks for good, and tells which acknowledged posts are lost. |
 | `post HOST TEXT` | Writes a post at that host. |
 | `read HOST` | Shows the board as that host has it. |
-| `hold FROM TO` | Delays all that FROM sends to TO, and any notice to TO that FROM has crashed. |
+| `hold FROM TO` | Delays all that FROM sends to TO, and any notice to TO that FROM has crashed or is retired. |
 | `release FROM TO` | Lets those arrive. |
-| `status` | Shows each host's state and record. |
+| `status` | Shows each host's state and record, and how many posts are lost. |
 
 A host's name is one word, which doesn't begin with `#` and has no control characters.
+
+At least one host has to remain, so a `retire` that would leave none is refused, and `--retire` has
+to be less than the number of hosts. If a retired host could have failed last, the board reopens
+with all that survives, once every remaining host has answered:
+
+    > retire bo
+      bo is retired.
+      Lost: [bo] Just me
+      ann reopens the board with 1 post.
+        The records can't rule out bo, now retired, so every remaining host has answered.
 
 The command exits with 2, and plays nothing, if an option or the script is wrong.
 
 ## How it works
 Each host's disk has a *record*: the posts, and for each host the latest run in which it joined and
-the latest that it was outlived in. The record *lists* those that joined and weren't outlived. Hosts
-send each other their records, and combine them by taking the larger of each part.
+the latest that it was outlived in. It also has the hosts that are known to be retired. The record
+*lists* those that joined and weren't outlived. Hosts send each other their records, and combine
+them by taking the larger of each part.
 
 - A post is acknowledged once every listed host has stored it.
 - Only an available host may record that it has outlived another.
 - A returning host joins once it hears from an available host, or finds that it and all the others
   that could have failed last are back. It becomes available once every listed host has stored that
   it joined, and has sent it their posts.
+- If its record lists a host that it knows is retired, it needs that from every remaining host. An
+  answer then counts only if its sender knew of every retirement that the returning host does, since
+  a retired host may have sent it more posts after an earlier answer.
 
-src/host.stet has those rules, and src/cluster.stet the network. src/safety.stet shows why no
-acknowledged post is lost, and src/progress.stet and src/rest.stet show why waits end.
+src/host.stet has those rules, and src/cluster.stet the network. src/safety.stet and
+src/retirement.stet show why an available host has every acknowledged post that survives, and
+src/progress.stet and src/rest.stet show why waits end.
 
 ## What's proved and what's tested
-**Proved,** for any number of hosts, with crashes between any two steps, and with messages that are
-late, out of order or lost:
-- Every available host holds every post that was ever acknowledged, word for word. So the board
-  never reopens without a post that only an absent host has, and a returning host isn't available
-  until it has copied them all.
+**Proved,** for any number of hosts, with crashes and retirements between any two steps, and with
+messages that are late, out of order or lost:
+- An acknowledged post is lost just when the last host that holds it is retired, and never comes
+  back.
+- Every available host holds every other post that was ever acknowledged, word for word. So the
+  board never reopens without a post that only an absent, remaining host has, and a returning host
+  isn't available until it has copied them all.
+- A retired host stays off, and no report that it sent arrives. No host takes another for retired
+  unless it is.
 - A post is acknowledged only once it's stored by every host that its own host's record lists.
-- Only an available host shows its board, and that board has every acknowledged post. Printing it
-  and its order are only tested.
-- A waiting host always names at least one other host, and only ones that its record lists. A
-  returning host names every host whose answer it still needs and that it doesn't know to be back.
-  A host's oldest waiting post names just the listed hosts that aren't known to have stored it.
+- Only an available host shows its board, and that board has every acknowledged post that isn't
+  lost. Printing it and its order are only tested.
+- A waiting host always names at least one other host, and only ones that its record lists,
+  unless it's returning and lists one that it knows is retired. Then it names only hosts that it
+  doesn't know to be retired. A returning host names every host whose answer it still needs and that
+  it doesn't know to be back. A host's oldest waiting post names just the listed hosts that aren't
+  known to have stored it.
 
-**Proved** of the simulator, whatever links were held and whichever hosts went off before:
+**Proved** of the simulator, whatever links were held and whichever hosts went off or were retired
+before:
 - Nothing crosses a link from its `hold` until its `release`, and holding one loses nothing that's
   needed to end a wait.
 - After an action, if no link is held and the messages weren't cut short, as a random run may do:
   - If the board is open, even at a single host, every host that's on is available, has the same
     posts as the others, and has no post left to acknowledge.
-  - If it's closed, every host that's on has a record that lists a host that's off, and its wait
-    names only hosts that are off. So with every host on, the board is open.
+  - If it's closed, every host that's on has a record that lists a host that's off or retired, and
+    its wait names only remaining hosts that are off. With every remaining host on, the board is
+    open.
+- `retire` retires just the hosts that it names, unless none would be left, and then it retires
+  none. No other action retires a host, so a run without it loses no post.
+- Every lost post is marked as told by the end of its action, and no other is. The line that tells
+  of it is only tested.
 - The board is announced as closed each time that it closes, and as reopened each time that it
   reopens, and at no other time. A host is "available again" only on a board that was already open.
   The words of those three lines are only tested.
@@ -88,11 +120,15 @@ They don't rule out a panic, or hosts that go on sending messages for ever. They
 script is read and before the text is printed.
 
 **Only tested,** on examples and random runs:
-- The board reopens as soon as the hosts that really went down last are back. That's compared with
-  a model that knows who they were, in runs where no message is delayed.
+- The board reopens as soon as the hosts that really went down last are back, or if one of them is
+  retired, as soon as every remaining host is. That's compared with a model that knows who they
+  were, in runs where no message is delayed.
+- Each loss is reported once, in the order acknowledged, and counted in the status.
+- Random runs that retire nobody print what they did before there was retiring. Twenty seeds are
+  pinned.
 - Switching on the hosts that a wait names, and any that it goes on to name, ends it.
-- A returning host also copies the unacknowledged posts that the hosts it lists held when it came
-  back.
+- A returning host also copies the unacknowledged posts that the remaining hosts it lists held when
+  it came back.
 - A post at an available host is taken. A host acknowledges its posts in order, once each, and none
   from before it last went off.
 - All hosts end up showing the same order, in which a post follows all that its host held.
