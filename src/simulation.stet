@@ -77,11 +77,7 @@ pub fn Simulation.play(edit self, action: Action, max_deliveries: Size? = none) 
   claim retires_just(named, old @cluster.hosts, @cluster.hosts)
 
   match action {
-    :on(ids) => for id in ids {
-      invariant are_idle(@cluster.hosts) and are_retired_alike(old @cluster.hosts, @cluster.hosts)
-
-      @switch_on(id)
-    }
+    :on(ids) => for id in ids { @switch_on(id) }
     :off(ids) => @switch_off(ids)
     :retire(ids) => @retire(ids)
     :post(id, text) => if @admits_users(id) {
@@ -97,7 +93,6 @@ pub fn Simulation.play(edit self, action: Action, max_deliveries: Size? = none) 
   var delivered = 0
   while delivered != max_deliveries and @pick_packet() is some(index) {
     invariant are_idle(@cluster.hosts)
-    invariant retires_just(named, old @cluster.hosts, @cluster.hosts)
 
     @deliver(index)
     delivered += 1
