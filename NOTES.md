@@ -1,7 +1,10 @@
 # Notes
 
 ## Open questions about the spec
-None.
+- Should a `drop` between two hosts that stay on leave them waiting? The ticket doesn't say that
+  anything is sent again. But then a post might never be acknowledged, or the board stay closed with
+  every host on and no link held, against rules 4 to 7. So the sender reports afresh once the link
+  is released (see Dropping). To keep a post on its author's disk, switch the author off first.
 
 ## Rules that must always hold
 1. The board never reopens while an absent host that isn't retired might hold newer acknowledged
@@ -15,6 +18,7 @@ None.
 6. Once the hosts that could have failed last are all back, the board reopens without the others.
    If one of them is retired, it takes a fresh answer from every remaining host.
 7. With every remaining host on and no link held, the board is open.
+8. A message that was dropped never arrives, and a `drop` keeps the messages on every other link.
 
 ## Other rules
 - A wait names the hosts that could have failed last, by the records combined so far, and that
@@ -41,8 +45,8 @@ None.
 - A post comes after all that its host held when it was written. Ties go by the order of the hosts.
 - A host acknowledges its posts in order, and never one that it took before it last went off.
 - A message is lost if its host is off when it arrives. One that a host sent before it went off
-  still arrives, unless that host has been retired. A returning host is told of the crashes and
-  retirements that it missed.
+  still arrives, unless it's dropped or that host has been retired. A returning host is told of the
+  crashes and retirements that it missed.
 - A held link stays held when either host restarts. Holding it again, or releasing a link that
   isn't held, changes nothing and isn't reported.
 - Switching on a host that's on, or off one that's off, is reported and changes nothing.
@@ -67,3 +71,10 @@ None.
 - In a random run, a retirement takes the place of a step. The run is cut into N equal stretches,
   and one remaining host is retired in each, so there are fewer than N only if there are fewer
   steps.
+
+### Dropping
+- Notices of a crash or a retirement come from the network and not from FROM, so `drop` keeps them.
+- If a message from FROM's present run is dropped, and both hosts stay on from the drop until the
+  release, FROM then sends TO a new report. If either goes off first, nothing is sent again.
+- Every report has all the posts that TO isn't known to hold. So a post whose message was dropped
+  can still reach TO in a later one, from FROM or from another host.
