@@ -35,3 +35,11 @@ diff expected told
 # Runs that retire nobody play as they always have, seed for seed.
 for seed in $(seq 1 20); do "$PROGRAM" random --steps 300 --seed "$seed"; done > out
 test "$(cksum < out)" = "4022243841 739238"
+
+# So do scripts that drop nothing. These are the lines of random runs that retire a host.
+for seed in $(seq 1 20); do
+  echo "hosts ann bo cy dee" > script
+  "$PROGRAM" random --steps 300 --retire 1 --seed "$seed" | sed -n 's/^> //p' >> script
+  "$PROGRAM" run script --seed "$seed"
+done > out
+test "$(cksum < out)" = "322187370 623742"
