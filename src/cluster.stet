@@ -9,10 +9,18 @@ import ./retirement
 import ./safety { Fact, History, Survivor }
 
 // A notice comes from the network, and says that a run of the packet's `from` has ended, or that
-// the host is gone for good.
-pub type Body = report(Report) | crash_notice(Run) | retirement_notice
+// the host is gone for good. A drop notice takes the place of reports that were dropped between two
+// running hosts, and tells their sender once the link lets it through.
+pub type Body = report(Report) | crash_notice(Run) | retirement_notice | drop_notice(Connection)
+
+// The runs at the two ends of a link. It lasts until either host goes off.
+pub data Connection { from_run: Run, to_run: Run }
 
 pub data Packet { from: HostId, to: HostId, body: Body }
+
+pub fn Packet.receiver(self) -> HostId {
+  if @body is :drop_notice(_) { @from } else { @to }
+}
 
 pub type Cluster {
   pub readonly hosts: List<Host>,
@@ -92,6 +100,7 @@ spec fn is_genuine(packet: Packet, hosts: [Host], sent: [Report]) -> Bool {
     }
     :crash_notice(run) => packet.from < hosts.size and run <= safety.ended(hosts[packet.from])
     :retirement_notice => packet.from < hosts.size and hosts[packet.from].is_retired
+    :drop_notice(_) => true
   }
 }
 
@@ -219,7 +228,7 @@ pub fn Cluster.post(edit self, id: HostId, text: Str) {
 // A packet is lost if its host is off when it arrives.
 pub fn Cluster.deliver(edit self, index: Size) {
   packet = @in_flight.swap_remove(index)
-  if @hosts[packet.to].phase is :off { return }
+  if @hosts[packet.receiver()].phase is :off { return }
   match packet.body {
     :report(report) => {
       @deliver_report(packet.to, report)
@@ -239,6 +248,9 @@ pub fn Cluster.deliver(edit self, index: Size) {
       proof progress.notice_arrives(old @hosts, @hosts, old @in_flight, @in_flight, packet.to)
     }
     :retirement_notice => @deliver_retirement_notice(packet.to, packet.from)
+    :drop_notice(connection) => if @connection(packet.from, packet.to) == connection {
+      @hosts[packet.from].receive_drop_notice(packet.to)
+    }
   }
 
   proof progress.notices_still_flow(old @hosts, @hosts, old @in_flight, packet.to)
@@ -293,6 +305,31 @@ pub fn Cluster.discard(edit self, index: Size) {
   }
 
   _ = @in_flight.swap_remove(index)
+}
+
+fn Cluster.connection(self, from: HostId, to: HostId) -> Connection? {
+  if @hosts[from].phase is :off or @hosts[to].phase is :off { return none }
+  Connection { from_run: @hosts[from].run, to_run: @hosts[to].run }
+}
+
+// Drops every report on a link. The notices stay, as they come from the network.
+pub fn Cluster.drop_reports(edit self, from: HostId, to: HostId) {
+  run = @hosts[from].run
+  drops_present_run = @in_flight.any(
+    packet => packet.from == from
+      and packet.to == to
+      and packet.body is :report(report)
+      and report.run == run
+  )
+
+  @in_flight.retain(
+    packet => packet.from != from or packet.to != to or packet.body is not :report(_)
+  )
+
+  // Hosts greet each other after a restart, but two that stay on might otherwise wait for ever.
+  if drops_present_run and @connection(from, to) is some(connection) {
+    @in_flight.push_unique(Packet { from, to, body: :drop_notice(connection) })
+  }
 }
 
 // Has a host do its next duty, if it has one, and returns what that was.

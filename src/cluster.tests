@@ -8,7 +8,7 @@ fn Cluster.settle(edit self, edit rng: random.Rng) {
   for id in 0..@hosts.size { @finish_work(id) }
   while not @in_flight.is_empty() {
     index = rng.below(@in_flight.size)
-    receiver = @in_flight[index].to
+    receiver = @in_flight[index].receiver()
     @deliver(index)
     @finish_work(receiver)
   }
@@ -72,21 +72,25 @@ fn after_turmoil(retires_hosts: Bool, check: fn(edit Cluster, edit random.Rng)) 
   }
 }
 
+fn Cluster.expect_full_recovery(edit self, edit rng: random.Rng) {
+  for host in @remaining() {
+    if host.phase is :off { @switch_on(host.id) }
+  }
+
+  @settle(edit rng)
+  remaining = @remaining()
+  for host in remaining {
+    expect host.phase is :available and host.unacknowledged_count() == 0
+    expect host.record.board() == remaining[0].record.board()
+  }
+}
+
 test "no acknowledged post is lost, and everyone ends up with the same board" {
   var receipt_count = 0, outage_count = 0
   after_turmoil(each(false, true), (edit cluster, edit rng) => {
     receipt_count += cluster.receipts.size
     if not cluster.is_open() { outage_count += 1 }
-    for host in cluster.remaining() {
-      if host.phase is :off { cluster.switch_on(host.id) }
-    }
-
-    cluster.settle(edit rng)
-    remaining = cluster.remaining()
-    for host in remaining {
-      expect host.phase is :available and host.unacknowledged_count() == 0
-      expect host.record.board() == remaining[0].record.board()
-    }
+    cluster.expect_full_recovery(edit rng)
   })
 
   // The runs would show little if they had no posts or no outages.
@@ -178,4 +182,69 @@ test "nothing that a retired host sent arrives, so a post that only it held is l
   cluster.settle(edit rng)
   expect cluster.lost == [Receipt { host: 1, position: 0, text: "only here" }]
   expect cluster.is_open() and cluster.hosts[0].record.post_count() == 0
+}
+
+// Host 0 has taken a post, and the report that carried it to host 1 has been dropped.
+fn after_dropped_post() -> Cluster {
+  var cluster = Cluster(2)
+  cluster.post(0, "dropped")
+  cluster.finish_work(0)
+  cluster.drop_reports(0, 1)
+  expect cluster.in_flight.all(packet => packet.body is not :report(_))
+  cluster
+}
+
+test "a host that stays on reports afresh after a drop, so its post is acknowledged" {
+  var rng = random.new(1), cluster = after_dropped_post()
+  cluster.settle(edit rng)
+  expect cluster.receipts == [Receipt { host: 0, position: 0, text: "dropped" }]
+}
+
+test "nothing is sent again if either host has gone off since the drop" {
+  var cluster = after_dropped_post()
+  id = each(0, 1)
+  cluster.switch_off(id)
+  if each(false, true) { cluster.switch_on(id) }
+  cluster.finish_work(0)
+  before = cluster.hosts
+  cluster.deliver(0)
+  expect cluster.hosts == before
+}
+
+test "a drop leaves a notice only for a report of the present run, to a host that's on" {
+  var cluster = Cluster(2)
+  cluster.post(0, "dropped")
+  cluster.finish_work(0)
+  (id, returns) = each((0, false), (0, true), (1, false))
+  cluster.switch_off(id)
+  if returns { cluster.switch_on(id) }
+  cluster.drop_reports(0, 1)
+  expect cluster.in_flight.size == 1 and cluster.in_flight[0].body == :crash_notice(1)
+}
+
+test "drops don't pile up notices" {
+  var cluster = after_dropped_post()
+  cluster.post(0, "dropped too")
+  cluster.finish_work(0)
+  cluster.drop_reports(0, 1)
+  expect cluster.in_flight.size == 1
+}
+
+test "whichever reports are dropped, everyone ends up available with the same board" {
+  var drop_count = 0
+  after_turmoil(each(false, true), (edit cluster, edit rng) => {
+    for _ in 0..200 {
+      cluster.take_random_step(edit rng, 100)
+      if rng.chance(0.2) and rng.choice(cluster.in_flight) is some(packet) {
+        if packet.body is :report(_) { drop_count += 1 }
+        cluster.drop_reports(packet.from, packet.to)
+      }
+
+      cluster.expect_no_lost_posts()
+    }
+
+    cluster.expect_full_recovery(edit rng)
+  })
+
+  expect drop_count > 1000
 }

@@ -101,6 +101,9 @@ pub fn Host.receive_crash_notice(edit self, crashed: HostId, run: Run) {
   @peers[crashed].ended_run = max(@peers[crashed].ended_run, run)
 }
 
+// A new report says all that the dropped ones did.
+pub fn Host.receive_drop_notice(edit self, other: HostId) { @peers[other].is_owed_report = true }
+
 // The news may come in a notice or in a report.
 pub fn Host.hear_of_retirements(edit self, retired: [HostId]) {
   claim safety.has_all(@record.retired, retired)

@@ -421,7 +421,7 @@ pub proof fn notice_is_spent(hosts: [Host], packets: [Packet], rest: [Packet], p
   require every id in 0..hosts.size { hosts[id].id == id }
   require every each in packets { each == packet or rest.has(each) }
   require packet.to < hosts.size and match packet.body {
-    :report(_) => true
+    :report(_) | :drop_notice(_) => true
     :crash_notice(run) => noticed(hosts[packet.to], packet.from) >= run
     :retirement_notice => safety.knows_retired(hosts[packet.to], packet.from)
   }

@@ -222,13 +222,13 @@ fn Simulation.deliver(edit self, index: Size) {
   claim are_retired_alike(old @cluster.hosts, @cluster.hosts)
   claim if are_idle(old @cluster.hosts) { are_idle(@cluster.hosts) }
 
-  (from, to) = (@cluster.in_flight[index].from, @cluster.in_flight[index].to)
-  had = @cluster.hosts[to].record.post_count()
+  (from, id) = (@cluster.in_flight[index].from, @cluster.in_flight[index].receiver())
+  had = @cluster.hosts[id].record.post_count()
   @cluster.deliver(index)
 
-  copied = @cluster.hosts[to].record.post_count() - had
-  if copied > 0 and @cluster.hosts[to].phase is :returning { @narrator.copied(to, from, copied) }
-  @finish_work(to)
+  copied = @cluster.hosts[id].record.post_count() - had
+  if copied > 0 and @cluster.hosts[id].phase is :returning { @narrator.copied(id, from, copied) }
+  @finish_work(id)
 }
 
 fn Simulation.finish_work(edit self, id: HostId) {
