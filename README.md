@@ -42,6 +42,7 @@ every message that isn't held arrives, in an order that `--seed` decides.
 | `read HOST` | Shows the board as that host has it. |
 | `hold FROM TO` | Delays all that FROM sends to TO, and any notice to TO that FROM has crashed or is retired. |
 | `release FROM TO` | Lets those arrive. |
+| `drop FROM TO` | Throws away the messages that FROM has on their way to TO. The link has to be held, and stays held. |
 | `status` | Shows each host's state and record, and how many posts are lost. |
 
 A host's name is one word, which doesn't begin with `#` and has no control characters.

@@ -429,3 +429,182 @@ test "a wait for every remaining host follows them as they come, go and are reti
       """,
   )
 }
+
+test "a post that's dropped after its host went off stays on that host's disk" with scenarios {
+  expect_transcript(
+    "hosts ann bo",
+    """
+      > post ann Welcome
+        ann acknowledges "Welcome", stored at ann and bo.
+      > hold ann bo
+      > post ann Anyone there?
+        ann waits for bo (on, but delayed) to store a post, or to be reported down.
+      > off ann bo
+        ann goes off, leaving 1 post unacknowledged.
+        bo goes off.
+        No host is available, so the board is closed.
+      > drop ann bo
+        Messages on their way from ann to bo are dropped.
+      > on bo
+        bo is back with 1 post. Its record lists ann and bo.
+        bo waits for ann (off), which might hold newer posts.
+      > release ann bo
+      > status
+        The board is closed, and has acknowledged 1 post.
+        ann: off, 2 posts, record lists ann and bo.
+        bo: returning, 1 post, record lists ann and bo.
+        bo waits for ann (off), which might hold newer posts.
+      > retire ann
+        ann is retired.
+        bo reopens the board with 1 post.
+          The records can't rule out ann, now retired, so every remaining host has answered.
+        bo records who is running: bo.
+      > read bo
+        1. [ann] Welcome
+      """,
+  )
+}
+
+test "a drop leaves the sender's other links alone" with scenarios {
+  expect_transcript(
+    "hosts ann bo cy",
+    """
+      > hold ann bo
+      > hold ann cy
+      > post ann Lights flickering
+        ann waits for bo (on, but delayed) and cy (on, but delayed) to store a post, or to be reported down.
+      > off ann bo cy
+        ann goes off, leaving 1 post unacknowledged.
+        bo goes off.
+        cy goes off.
+        No host is available, so the board is closed.
+      > drop ann bo
+        Messages on their way from ann to bo are dropped.
+      > on cy
+        cy is back with 0 posts. Its record lists ann, bo and cy.
+        cy waits for ann (off) and bo (off), which might hold newer posts.
+      > release ann cy
+        cy copies 1 missing post from ann.
+      > off cy
+        cy goes off.
+      > on bo
+        bo is back with 0 posts. Its record lists ann, bo and cy.
+        bo waits for ann (off) and cy (off), which might hold newer posts.
+      > release ann bo
+      > status
+        The board is closed, and has acknowledged 0 posts.
+        ann: off, 1 post, record lists ann, bo and cy.
+        bo: returning, 0 posts, record lists ann, bo and cy.
+        cy: off, 1 post, record lists ann, bo and cy.
+        bo waits for ann (off) and cy (off), which might hold newer posts.
+      """,
+  )
+}
+
+test "a drop works in one direction only" with scenarios {
+  expect_transcript(
+    "hosts ann bo",
+    """
+      > hold ann bo
+      > hold bo ann
+      > post ann From ann
+        ann waits for bo (on, but delayed) to store a post, or to be reported down.
+      > post bo From bo
+        bo waits for ann (on, but delayed) to store a post, or to be reported down.
+      > off ann bo
+        ann goes off, leaving 1 post unacknowledged.
+        bo goes off, leaving 1 post unacknowledged.
+        No host is available, so the board is closed.
+      > drop bo ann
+        Messages on their way from bo to ann are dropped.
+      > on ann
+        ann is back with 1 post. Its record lists ann and bo.
+        ann waits for bo (off), which might hold newer posts.
+      > release bo ann
+      > off ann
+        ann goes off.
+      > on bo
+        bo is back with 1 post. Its record lists ann and bo.
+        bo waits for ann (off), which might hold newer posts.
+      > release ann bo
+        bo copies 1 missing post from ann.
+      > status
+        The board is closed, and has acknowledged 0 posts.
+        ann: off, 1 post, record lists ann and bo.
+        bo: returning, 2 posts, record lists ann and bo.
+        bo waits for ann (off), which might hold newer posts.
+      """,
+  )
+}
+
+test "a link stays held after a drop, and what's sent afterwards arrives" with scenarios {
+  expect_transcript(
+    "hosts ann bo",
+    """
+      > hold ann bo
+      > drop ann bo
+        Messages on their way from ann to bo are dropped.
+      > drop ann bo
+        Messages on their way from ann to bo are dropped.
+      > post ann Sent afterwards
+        ann waits for bo (on, but delayed) to store a post, or to be reported down.
+      > release ann bo
+        ann acknowledges "Sent afterwards", stored at ann and bo.
+      > read bo
+        1. [ann] Sent afterwards
+      """,
+  )
+}
+
+test "a drop on a link that isn't held is refused" with scenarios {
+  expect_transcript(
+    "hosts ann bo",
+    """
+      > drop ann bo
+        Refused: the link from ann to bo isn't held.
+      > hold ann bo
+      > post ann Still on its way
+        ann waits for bo (on, but delayed) to store a post, or to be reported down.
+      > drop bo ann
+        Refused: the link from bo to ann isn't held.
+      > release ann bo
+        ann acknowledges "Still on its way", stored at ann and bo.
+      > drop ann bo
+        Refused: the link from ann to bo isn't held.
+      > read bo
+        1. [ann] Still on its way
+      """,
+  )
+}
+
+test "a drop takes a retired host" with scenarios {
+  expect_transcript(
+    "hosts ann bo cy",
+    """
+      > hold ann cy
+      > post ann Before cy left
+        ann acknowledges "Before cy left", stored at ann, bo and cy.
+      > retire cy
+        cy goes off.
+        cy is retired.
+        ann and bo record who is running: ann and bo.
+      > drop ann cy
+        Messages on their way from ann to cy are dropped.
+      > drop cy ann
+        Refused: the link from cy to ann isn't held.
+      > read bo
+        1. [ann] Before cy left
+      """,
+  )
+}
+
+test "a drop that doesn't name two different hosts plays nothing" with scenarios {
+  with_tool(() => {
+    expect run_command("run", input: "hosts ann bo\nhold ann bo\ndrop ann\n")
+      == CommandResult { exit_code: 2, stderr: "lastdown: line 3: expected: drop FROM TO\n" }
+    expect run_command("run", input: "hosts ann bo\ndrop ann ann\n") == CommandResult {
+      exit_code: 2,
+      stderr: "lastdown: line 2: a link joins two different hosts\n",
+    }
+  })
+}

@@ -69,6 +69,14 @@ pub fn Narrator.tell_losses(edit self, lost: [Receipt]) {
   }
 }
 
+pub fn Narrator.dropped(edit self, from: HostId, to: HostId) {
+  @say("Messages on their way from {@names[from]} to {@names[to]} are dropped.")
+}
+
+pub fn Narrator.refused_to_drop(edit self, from: HostId, to: HostId) {
+  @say("Refused: the link from {@names[from]} to {@names[to]} isn't held.")
+}
+
 pub fn Narrator.came_back(edit self, host: Host) {
   held = posts(host.record.post_count())
   @say("{@names[host.id]} is back with {held}. Its record lists {@list(host.record.listed())}.")

@@ -259,7 +259,7 @@ fn expect_full_answer(action: Action, story: Str, before: [Host]) {
       expect story.count("  The board is ") == 1
       for id in 0..before.size { expect story.count("  {host_names[id]}: ") == 1 }
     }
-    :post(_, _) | :hold(_) | :release(_) => {}
+    :post(_, _) | :hold(_) | :release(_) | :drop(_) => {}
   }
 
   // A restart is explained by putting each host either among the last or before them, unless the

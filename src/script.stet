@@ -59,6 +59,7 @@ table Command | usage: Str {
   release     | "release FROM TO"
   status      | "status"
   retire      | "retire HOST..."
+  drop        | "drop FROM TO"
 }
 
 fn parse_action(word: Str, rest: Str, names: [Text]) -> Action {
@@ -77,6 +78,7 @@ fn parse_action(word: Str, rest: Str, names: [Text]) -> Action {
     (:read, [id]) => :read(id)
     (:hold, [from, to]) => :hold(link(from, to))
     (:release, [from, to]) => :release(link(from, to))
+    (:drop, [from, to]) => :drop(link(from, to))
     (:status, []) => :status
     else => fail BadLine { message: "expected: {command.usage}" }
   }
@@ -100,6 +102,7 @@ pub fn line_for(action: Action, names: [Text]) -> Text {
     :read(id) => "read {names[id]}"
     :hold(held) => "hold {names[held.from]} {names[held.to]}"
     :release(held) => "release {names[held.from]} {names[held.to]}"
+    :drop(held) => "drop {names[held.from]} {names[held.to]}"
     :status => "status"
   }
 }

@@ -7,6 +7,7 @@ test "each action reads back as it was written" {
     "read a",
     "hold a b",
     "release b a",
+    "drop b a",
     "status",
   )
   script = parse("# A comment.\r\n hosts\ta b\r\n\r\n  {line} \r\n")
@@ -23,8 +24,12 @@ test "a mistake is reported with its line" {
     ("hold a", "expected: hold FROM TO"),
     ("status a", "expected: status"),
     ("release a a", "a link joins two different hosts"),
+    ("drop a", "expected: drop FROM TO"),
+    ("drop a b a", "expected: drop FROM TO"),
+    ("drop a a", "a link joins two different hosts"),
+    ("drop a c", "no host is named \"c\""),
     ("off a c", "no host is named \"c\""),
-    ("hosts c", "\"hosts\" isn't one of: on, off, post, read, hold, release, status, retire"),
+    ("hosts c", "\"hosts\" isn't one of: on, off, post, read, hold, release, status, retire, drop"),
   )
   expect parse("hosts a b\n\n{line}") fails e and e == Mistake { line_number: 3, message }
 }

@@ -20,6 +20,7 @@ pub type Action =
   | read(HostId)
   | hold(Link)
   | release(Link)
+  | drop(Link)
   | status
 
 pub type Simulation {
@@ -87,6 +88,7 @@ pub fn Simulation.play(edit self, action: Action, max_deliveries: Size? = none) 
     :read(id) => if @admits_users(id) { @narrator.show_board(@cluster.hosts[id]) }
     :hold(link) => @held.add(link)
     :release(link) => @held.swap_remove(link)
+    :drop(link) => @drop(link)
     :status => {}  // It's shown once the packets have arrived.
   }
 
@@ -175,6 +177,12 @@ fn Simulation.retire(edit self, ids: [HostId]) {
   }
 
   @narrator.tell_losses(@cluster.lost)
+}
+
+fn Simulation.drop(edit self, link: Link) {
+  if not @held.has(link) { return @narrator.refused_to_drop(link.from, link.to) }
+  @cluster.drop_reports(link.from, link.to)
+  @narrator.dropped(link.from, link.to)
 }
 
 fn Simulation.admits_users(edit self, id: HostId) -> Bool {
