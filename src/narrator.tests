@@ -3,9 +3,7 @@
 import random
 import ./host { Phase }
 import ./record { Record }
-import ./rough_runs {
-  any_action_or_retirement, any_max_deliveries, host_names, interrupting_action,
-}
+import ./rough_runs { any_action_or_mishap, any_max_deliveries, host_names, interrupting_action }
 import ./simulation { Action, Link, Simulation }
 
 // A line with its particulars taken out. `bo copies 2 missing posts from cy.` has the form
@@ -168,6 +166,9 @@ fn Reader.read_line(edit self, line: Str, before: [Host], after: Simulation) {
     }
     "H is already retired" | "Refused H is retired" | "H retired" => expect @retired.has(id)
     "Refused no host would be left" => {}
+    "Messages on their way from H to H are dropped" | "Refused the link from H to H isn't held" => {
+      expect after.held.has(Link { from: id, to: groups[1][0] }) == form.ends_with("dropped")
+    }
     "Lost H N" => @lost.push((id, "{number}"))
     "Refused H isn't available yet" => expect phase is :returning
     "The board is open and has acknowledged N post"
@@ -259,7 +260,8 @@ fn expect_full_answer(action: Action, story: Str, before: [Host]) {
       expect story.count("  The board is ") == 1
       for id in 0..before.size { expect story.count("  {host_names[id]}: ") == 1 }
     }
-    :post(_, _) | :hold(_) | :release(_) | :drop(_) => {}
+    :drop(link) => expect sentences[0].groups == [[link.from], [link.to]]
+    :post(_, _) | :hold(_) | :release(_) => {}
   }
 
   // A restart is explained by putting each host either among the last or before them, unless the
@@ -299,14 +301,14 @@ fn Reader.follow(edit self, edit simulation: Simulation, action: Action, max_del
 }
 
 test "every explanation is true, and together they tell how things stand" {
-  (retires_hosts, form_count) = each((false, 25), (true, 33))
+  (retires_hosts, drops, form_count) = each((false, false, 25), (true, false, 33), (true, true, 35))
   var forms_read = Set<Text>()
   for seed in 0..400 {
     count = 1 + seed % 5
     var rng = random.new(seed), simulation = Simulation(host_names[..count], seed)
     var reader = Reader(count)
     for step in 0..80 {
-      action = any_action_or_retirement(edit rng, simulation, step, retires_hosts)
+      action = any_action_or_mishap(edit rng, simulation, step, retires_hosts, drops)
       reader.follow(edit simulation, action, any_max_deliveries(edit rng))
     }
 

@@ -39,6 +39,21 @@ pub fn any_action_or_retirement(
   any_action(edit rng, simulation, step)
 }
 
+// With `drops`, some actions are drops, mostly on a link that's held.
+pub fn any_action_or_mishap(
+  edit rng: random.Rng,
+  simulation: Simulation,
+  step: Int,
+  retires_hosts: Bool,
+  drops: Bool,
+) -> Action {
+  if drops and rng.chance(0.2) and rng.choice(simulation.held.keys()) is some(link) {
+    return :drop(if rng.chance(0.1) { Link { from: link.to, to: link.from } } else { link })
+  }
+
+  any_action_or_retirement(edit rng, simulation, step, retires_hosts)
+}
+
 pub fn any_max_deliveries(edit rng: random.Rng) -> Size? {
   if rng.chance(0.3) { rng.below(12) } else { none }
 }

@@ -1,5 +1,7 @@
 import ./host { Host }
-import ./rough_runs { any_action_or_retirement, any_max_deliveries, host_names }
+import ./rough_runs {
+  any_action_or_mishap, any_action_or_retirement, any_max_deliveries, host_names,
+}
 
 const names: List<Text> = ["ann", "bo", "cy", "dee"]
 const ann = 0
@@ -107,12 +109,12 @@ test "an action that's cut short delivers just so many packets" {
 }
 
 // Runs the check on many simulations, each after a rough run, once all its links are released.
-fn after_held_links(retires_hosts: Bool, check: fn(edit Simulation)) {
+fn after_held_links(retires_hosts: Bool, drops: Bool, check: fn(edit Simulation)) {
   // Retiring ends many waits, so it takes more runs to meet enough of them.
   for seed in 0..if retires_hosts { 2000 } else { 600 } {
     var rng = random.new(seed), simulation = Simulation(host_names[..2 + seed % 4], seed)
     for step in 0..rng.between(1, 40) {
-      action = any_action_or_retirement(edit rng, simulation, step, retires_hosts)
+      action = any_action_or_mishap(edit rng, simulation, step, retires_hosts, drops)
       _ = simulation.play(action, any_max_deliveries(edit rng))
     }
 
@@ -131,7 +133,7 @@ fn is_up_to_date(host: Host, other: Host) -> Bool {
 
 test "once its links are released, an open board leaves nobody waiting" {
   var open_count = 0
-  after_held_links(each(false, true), (edit simulation) => {
+  after_held_links(each(false, true), each(false, true), (edit simulation) => {
     hosts = simulation.cluster.hosts
     available = hosts.first_where(host => host.phase is :available) else return
     open_count += 1
@@ -143,7 +145,7 @@ test "once its links are released, an open board leaves nobody waiting" {
 
 test "once its links are released, switching on the hosts that a wait names ends it" {
   var wait_count = 0
-  after_held_links(each(false, true), (edit simulation) => {
+  after_held_links(each(false, true), each(false, true), (edit simulation) => {
     waiting = simulation.cluster.hosts.find_where(host => host.phase is :returning) else return
     wait_count += 1
     while simulation.cluster.hosts[waiting].phase is :returning {
@@ -349,4 +351,65 @@ test "a refused retirement switches nobody off, and is followed by the waits" {
   expect simulation.play(:retire([ann, bo]))
     .starts_with("  Refused: no host would be left.\n  ann waits for bo (off), which")
   expect simulation.cluster.hosts == before
+}
+
+test "a post that's dropped between hosts that stay on is acknowledged after the release" {
+  link = each(Link { from: ann, to: bo }, Link { from: bo, to: ann })
+  var simulation = after([:off([cy, dee]), :hold(link), :post(ann, "hi")])
+  expect simulation.play(:drop(link)).lines().size == 1
+  expect simulation.play(:release(link)) == "  ann acknowledges \"hi\", stored at ann and bo.\n"
+}
+
+test "a post that's dropped before its host goes off stays on that host's disk" {
+  link = Link { from: ann, to: bo }
+  var simulation = after([:off([cy, dee]), :hold(link), :post(ann, "hi"), :drop(link), :off([ann])])
+  expect simulation.play(:release(link)) == "  bo records who is running: bo.\n"
+  expect board_texts(simulation.cluster.hosts[bo]).is_empty()
+}
+
+test "the board reopens after the hosts' greetings are dropped in both directions" {
+  links = [Link { from: ann, to: bo }, Link { from: bo, to: ann }]
+  var simulation = after([:off([cy, dee]), :off([ann, bo]), :hold(links[0]), :hold(links[1])])
+  for action in [Action.on([ann, bo]), :drop(links[0]), :drop(links[1]), :release(links[0])] {
+    _ = simulation.play(action)
+  }
+
+  expect not simulation.cluster.is_open()
+  expect simulation.play(:release(links[1])).contains(" reopens the board ")
+}
+
+test "a drop keeps the notice of a crash or a retirement" {
+  link = Link { from: ann, to: bo }
+  ending = each(Action.off([ann]), :retire([ann]))
+  var simulation = after([:off([cy, dee]), :hold(link), ending, :post(bo, "hi"), :drop(link)])
+  expect simulation.play(:release(link)).starts_with("  bo acknowledges \"hi\", stored at bo.\n")
+}
+
+fn reports_and_notices(simulation: Simulation) -> List<Packet> {
+  simulation.cluster.in_flight.filter(packet => packet.body is not :drop_notice(_))
+}
+
+test "a drop takes just the reports on its link, changes no host, and says one line" {
+  var dropped_count = 0
+  for seed in 0..300 {
+    var rng = random.new(seed), simulation = Simulation(host_names[..2 + seed % 4], seed)
+    for step in 0..60 {
+      action = any_action_or_mishap(edit rng, simulation, step, retires_hosts: true, drops: true)
+      before = simulation
+      story = simulation.play(action)
+      :drop(link) = action else continue
+
+      kept = reports_and_notices(before).filter(
+        packet => (packet.from, packet.to) != (link.from, link.to)
+          or packet.body is not :report(_)
+          or not before.held.has(link)
+      )
+      expect reports_and_notices(simulation) == kept
+      expect simulation.cluster.hosts == before.cluster.hosts and simulation.held == before.held
+      expect story.lines().size == 1 and story.contains("are dropped") == before.held.has(link)
+      dropped_count += reports_and_notices(before).size - kept.size
+    }
+  }
+
+  expect dropped_count > 100
 }
