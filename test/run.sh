@@ -43,3 +43,12 @@ for seed in $(seq 1 20); do
   "$PROGRAM" run script --seed "$seed"
 done > out
 test "$(cksum < out)" = "322187370 623742"
+
+# 2,000 posts are each dropped on their way to bo, and are all acknowledged after the release.
+{
+  printf 'hosts ann bo\nhold ann bo\n'
+  seq 1 2000 | awk '{ print "post ann number " $0; print "drop ann bo" }'
+  echo "release ann bo"
+} | "$PROGRAM" run > out
+seq 1 2000 > expected
+sed -n '/^> release/,$s/^  ann acknowledges "number \([0-9]*\)".*/\1/p' out | diff expected -
