@@ -248,12 +248,17 @@ pub fn Cluster.deliver(edit self, index: Size) {
       proof progress.notice_arrives(old @hosts, @hosts, old @in_flight, @in_flight, packet.to)
     }
     :retirement_notice => @deliver_retirement_notice(packet.to, packet.from)
-    :drop_notice(connection) => if @connection(packet.from, packet.to) == connection {
-      @hosts[packet.from].receive_drop_notice(packet.to)
+    :drop_notice(connection) => {
+      if @connection(packet.from, packet.to) == connection {
+        @hosts[packet.from].receive_drop_notice(packet.to)
+      }
+
+      proof safety.one_host_changes(old @hosts, @hosts, @history, packet.from)
+      proof progress.drop_notice_arrives(old @hosts, @hosts, old @in_flight, @in_flight, packet)
     }
   }
 
-  proof progress.notices_still_flow(old @hosts, @hosts, old @in_flight, packet.to)
+  proof progress.notices_still_flow(old @hosts, @hosts, old @in_flight, packet.receiver())
   proof progress.notice_is_spent(@hosts, old @in_flight, @in_flight, packet)
 }
 
@@ -312,8 +317,19 @@ fn Cluster.connection(self, from: HostId, to: HostId) -> Connection? {
   Connection { from_run: @hosts[from].run, to_run: @hosts[to].run }
 }
 
+pub spec fn is_report_on(packet: Packet, from: HostId, to: HostId) -> Bool {
+  packet.from == from and packet.to == to and packet.body is :report(_)
+}
+
 // Drops every report on a link. The notices stay, as they come from the network.
 pub fn Cluster.drop_reports(edit self, from: HostId, to: HostId) {
+  claim @hosts == old @hosts
+  claim every packet in @in_flight { not is_report_on(packet, from, to) }
+  claim every packet in old @in_flight { is_report_on(packet, from, to) or @in_flight.has(packet) }
+  claim every packet in @in_flight {
+    (old @in_flight).has(packet) or (packet.from == from and packet.to == to)
+  }
+
   run = @hosts[from].run
   drops_present_run = @in_flight.any(
     packet => packet.from == from

@@ -1,7 +1,8 @@
 // Why no host waits for one that's on, once the packets have all arrived. None of this is compiled.
 //
 // Whatever one host still has to learn of another is on its way: it's in flight, or its sender owes
-// a report. Every step keeps that true, except for one that drops a packet which is still needed.
+// a report, or will when a drop notice arrives. Every step keeps that true, except for one that
+// discards a packet which is still needed.
 import ./cluster { Packet }
 import ./host { Host, Report }
 import ./safety {
@@ -114,11 +115,20 @@ pub spec fn is_news(packet: Packet, from: Host, to: Host) -> Bool {
   is_greeting(packet, from, to) and packet.body is :report(report) and is_fresh(report, from, to)
 }
 
+// Whether the packet will have `from` report to `to` again, if both are on.
+pub spec fn is_reminder(packet: Packet, from: Host, to: Host) -> Bool {
+  packet.from == from.id
+    and packet.to == to.id
+    and packet.body is :drop_notice(connection)
+    and connection.from_run == from.run
+    and connection.to_run == to.run
+}
+
 // Whether `to` has heard from the present run of `from`, or is going to.
 pub spec fn greets(from: Host, to: Host, packets: [Packet]) -> Bool {
-  heard(to, from.id) >= from.run
-    or owes(from, to.id)
-    or any packet in packets { is_greeting(packet, from, to) }
+  heard(to, from.id) >= from.run or owes(from, to.id) or any packet in packets {
+    is_greeting(packet, from, to) or is_reminder(packet, from, to)
+  }
 }
 
 // Whether `to` is going to be up to date, provided that `from` has heard from it.
@@ -126,7 +136,7 @@ pub spec fn informs(from: Host, to: Host, packets: [Packet]) -> Bool {
   heard(from, to.id) < to.run
     or is_up_to_date(from, to)
     or owes(from, to.id)
-    or any packet in packets { is_news(packet, from, to) }
+    or any packet in packets { is_news(packet, from, to) or is_reminder(packet, from, to) }
 }
 
 // Of any two hosts that are on, one makes itself known. From then on each keeps the other informed.
@@ -352,6 +362,28 @@ pub proof fn notice_arrives(
       if informs(before[a], before[b], packets) { informs(after[a], after[b], rest) }
     }
   }
+}
+
+// Once its sender owes a report, or either host has gone off, a drop notice is no longer needed.
+pub proof fn drop_notice_arrives(
+  before: [Host],
+  after: [Host],
+  packets: [Packet],
+  rest: [Packet],
+  packet: Packet,
+) {
+  spec id = packet.from
+
+  require every x in 0..before.size { before[x].id == x }
+  require safety.differ_only_at(before, after, id), has_heard_the_same(before[id], after[id])
+  require every x in 0..before.size { owes(after[id], x) or not owes(before[id], x) }
+  require every each in packets { each == packet or rest.has(each) }
+  require packet.to < before.size, packet.body is :drop_notice(_)
+  require if is_reminder(packet, before[id], before[packet.to]) and is_on(before[packet.to]) {
+    owes(after[id], packet.to)
+  }
+
+  claim if reports_flow(before, packets) { reports_flow(after, rest) }
 }
 
 // Whether a host has changed only in ways that it owes everyone a report of.

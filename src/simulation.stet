@@ -180,6 +180,8 @@ fn Simulation.retire(edit self, ids: [HostId]) {
 }
 
 fn Simulation.drop(edit self, link: Link) {
+  claim @cluster.hosts == old @cluster.hosts
+
   if not @held.has(link) { return @narrator.refused_to_drop(link.from, link.to) }
   @cluster.drop_reports(link.from, link.to)
   @narrator.dropped(link.from, link.to)
