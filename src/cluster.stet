@@ -52,6 +52,12 @@ pub type Cluster {
     packet.from < @hosts.size and not (packet.body is :report(_) and @hosts[packet.from].is_retired)
   }
 
+  // A report that has been dropped doesn't come back. The only way onto a link is to be sent by a
+  // host that's on, and to show that host as it is then.
+  claim every method {
+    every packet in @in_flight { (old @in_flight).has(packet) or is_new(packet, @hosts) }
+  }
+
   // An acknowledgment is never taken back.
   claim every method { (old @receipts).is_prefix_of(@receipts) }
 
@@ -101,6 +107,15 @@ spec fn is_genuine(packet: Packet, hosts: [Host], sent: [Report]) -> Bool {
     :crash_notice(run) => packet.from < hosts.size and run <= safety.ended(hosts[packet.from])
     :retirement_notice => packet.from < hosts.size and hosts[packet.from].is_retired
     :drop_notice(_) => true
+  }
+}
+
+spec fn is_new(packet: Packet, hosts: [Host]) -> Bool {
+  if packet.body is :report(report) {
+    packet.from < hosts.size
+      and hosts[packet.from].phase is not :off
+      and report.run == hosts[packet.from].run
+      and safety.is_snapshot(report, hosts[packet.from])
   }
 }
 
@@ -317,18 +332,23 @@ fn Cluster.connection(self, from: HostId, to: HostId) -> Connection? {
   Connection { from_run: @hosts[from].run, to_run: @hosts[to].run }
 }
 
-pub spec fn is_report_on(packet: Packet, from: HostId, to: HostId) -> Bool {
-  packet.from == from and packet.to == to and packet.body is :report(_)
+// Whether the link has lost all its reports and none of its notices, and the other links have just
+// the packets that they had.
+pub spec fn drops_just(from: HostId, to: HostId, before: [Packet], after: [Packet]) -> Bool {
+  every packet: Packet {
+    if packet.from != from or packet.to != to {
+      after.has(packet) == before.has(packet)
+    } else if packet.body is :report(_) {
+      not after.has(packet)
+    } else {
+      after.has(packet) or not before.has(packet)
+    }
+  }
 }
 
 // Drops every report on a link. The notices stay, as they come from the network.
 pub fn Cluster.drop_reports(edit self, from: HostId, to: HostId) {
-  claim @hosts == old @hosts
-  claim every packet in @in_flight { not is_report_on(packet, from, to) }
-  claim every packet in old @in_flight { is_report_on(packet, from, to) or @in_flight.has(packet) }
-  claim every packet in @in_flight {
-    (old @in_flight).has(packet) or (packet.from == from and packet.to == to)
-  }
+  claim @hosts == old @hosts and drops_just(from, to, old @in_flight, @in_flight)
 
   run = @hosts[from].run
   drops_present_run = @in_flight.any(

@@ -1,7 +1,7 @@
 // Drives a cluster through a series of actions, and delivers its packets in an order that a seed
 // decides.
 import random
-import ./cluster { Cluster, Packet, are_retired_alike, has_available_host, is_at_rest }
+import ./cluster { Cluster, Packet, are_retired_alike, drops_just, has_available_host, is_at_rest }
 import ./host { Host }
 import ./narrator { Narrator }
 import ./progress
@@ -77,6 +77,11 @@ pub fn Simulation.play(edit self, action: Action, max_deliveries: Size? = none) 
   spec named = if action is :retire(ids) { ids[..] } else { [] }
   claim retires_just(named, old @cluster.hosts, @cluster.hosts)
 
+  // In a script, only held packets are left from the last action. A `drop` then takes just the
+  // reports on its link, if that's held, and changes no host.
+  spec was_quiet = every packet in old @cluster.in_flight { (old self).holds_back(packet) }
+  claim if action is :drop(link) and was_quiet { has_dropped(link, @held, old @cluster, @cluster) }
+
   match action {
     :on(ids) => for id in ids { @switch_on(id) }
     :off(ids) => @switch_off(ids)
@@ -95,6 +100,10 @@ pub fn Simulation.play(edit self, action: Action, max_deliveries: Size? = none) 
   var delivered = 0
   while delivered != max_deliveries and @pick_packet() is some(index) {
     invariant are_idle(@cluster.hosts)
+    invariant if action is :drop(link) and was_quiet {
+      has_dropped(link, @held, old @cluster, @cluster)
+        and every packet in @cluster.in_flight { @holds_back(packet) }
+    }
 
     @deliver(index)
     delivered += 1
@@ -179,8 +188,17 @@ fn Simulation.retire(edit self, ids: [HostId]) {
   @narrator.tell_losses(@cluster.lost)
 }
 
+spec fn has_dropped(link: Link, held: Set<Link>, before: Cluster, after: Cluster) -> Bool {
+  after.hosts == before.hosts
+    and if held.has(link) {
+      drops_just(link.from, link.to, before.in_flight, after.in_flight)
+    } else {
+      after.in_flight == before.in_flight
+    }
+}
+
 fn Simulation.drop(edit self, link: Link) {
-  claim @cluster.hosts == old @cluster.hosts
+  claim has_dropped(link, @held, old @cluster, @cluster)
 
   if not @held.has(link) { return @narrator.refused_to_drop(link.from, link.to) }
   @cluster.drop_reports(link.from, link.to)
