@@ -57,6 +57,11 @@ with all that survives, once every remaining host has answered:
       ann reopens the board with 1 post.
         The records can't rule out bo, now retired, so every remaining host has answered.
 
+`drop` shows a host losing what was queued at its modem. It keeps the notices of crashes and
+retirements, which come from the network. If both hosts stay on until the link is released, the
+sender then reports afresh, so that nobody waits for ever. To keep a post on its author's disk, have
+the author go off before the release.
+
 The command exits with 2, and plays nothing, if an option or the script is wrong.
 
 ## How it works
@@ -97,10 +102,14 @@ messages that are late, out of order or lost:
   it doesn't know to be back. A host's oldest waiting post names just the listed hosts that aren't
   known to have stored it.
 
-**Proved** of the simulator, whatever links were held and whichever hosts went off or were retired
-before:
+**Proved** of the simulator, whatever links were held or dropped from, and whichever hosts went off
+or were retired before:
 - Nothing crosses a link from its `hold` until its `release`, and holding one loses nothing that's
   needed to end a wait.
+- In a script, `drop` takes every message off its link if that's held, and none if it isn't. It
+  keeps the notices and all that's on other links, and changes no host. The only way for a message
+  to get onto a link is to be sent by a host that's on, showing its record as it is then, so a
+  dropped one never arrives.
 - After an action, if no link is held and the messages weren't cut short, as a random run may do:
   - If the board is open, even at a single host, every host that's on is available, has the same
     posts as the others, and has no post left to acknowledge.
@@ -125,8 +134,9 @@ script is read and before the text is printed.
   retired, as soon as every remaining host is. That's compared with a model that knows who they
   were, in runs where no message is delayed.
 - Each loss is reported once, in the order acknowledged, and counted in the status.
-- Random runs that retire nobody print what they did before there was retiring. Twenty seeds are
-  pinned.
+- Random runs that retire nobody print what they did before there was retiring, and scripts without
+  `drop` what they did before there was dropping. Twenty of each are pinned.
+- A drop makes its sender report afresh only if both hosts stay on until the release.
 - Switching on the hosts that a wait names, and any that it goes on to name, ends it.
 - A returning host also copies the unacknowledged posts that the remaining hosts it lists held when
   it came back.
