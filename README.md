@@ -59,8 +59,8 @@ with all that survives, once every remaining host has answered:
 
 `drop` shows a host losing what was queued at its modem. It keeps the notices of crashes and
 retirements, which come from the network. If both hosts stay on until the link is released, the
-sender then reports afresh, so that nobody waits for ever. To keep a post on its author's disk, have
-the author go off before the release.
+sender then reports afresh, so that nobody waits for ever. To keep a post on its author's disk, hold
+and drop each link that carries it, and switch the author off before releasing them.
 
 The command exits with 2, and plays nothing, if an option or the script is wrong.
 
