@@ -88,46 +88,46 @@ src/progress.stet and src/rest.stet show why waits end.
 messages that are late, out of order or lost:
 - An acknowledged post is lost just when the last host that holds it is retired, and never comes
   back.
-- Every available host holds every other post that was ever acknowledged, word for word. So the
-  board never reopens without a post that only an absent, remaining host has, and a returning host
-  isn't available until it has copied them all.
-- A retired host stays off, and no report that it sent arrives. No host takes another for retired
+- Every available host holds every acknowledged post that isn't lost, word for word. So the board
+  never reopens without one, and a returning host isn't available until it has copied them all.
+- A retired host stays off, and no message that it sent arrives. No host takes another for retired
   unless it is.
 - A post is acknowledged only once it's stored by every host that its own host's record lists.
 - Only an available host shows its board, and that board has every acknowledged post that isn't
-  lost. Printing it and its order are only tested.
-- A waiting host always names at least one other host, and only ones that its record lists,
-  unless it's returning and lists one that it knows is retired. Then it names only hosts that it
-  doesn't know to be retired. A returning host names every host whose answer it still needs and that
-  it doesn't know to be back. A host's oldest waiting post names just the listed hosts that aren't
-  known to have stored it.
+  lost. The order of its posts is only tested.
+- A wait always names at least one other host.
+  - A returning host names only hosts whose answer it still needs, and all of those that it doesn't
+    know to be back. They're hosts that its record lists. If that lists one that it knows is
+    retired, they can be any that it doesn't know to be retired.
+  - A host with posts waiting names just the listed hosts that aren't known to have the oldest.
 
 **Proved** of the simulator, whatever links were held or dropped from, and whichever hosts went off
 or were retired before:
 - Nothing crosses a link from its `hold` until its `release`, and holding one loses nothing that's
   needed to end a wait.
-- In a script, `drop` takes every message off its link if that's held, and none if it isn't. It
-  keeps the notices and all that's on other links, and changes no host. The only way for a message
-  to get onto a link is to be sent by a host that's on, showing its record as it is then, so a
-  dropped one never arrives.
+- `drop` takes every message off its link if that's held, and none if it isn't. It keeps the notices
+  and all that's on other links, and changes no host.
+- A dropped message never arrives. But the posts in it still can: while its sender stays on, any
+  news, such as a post or another host going off, may make it send them again. So may its return.
 - After an action, if no link is held and the messages weren't cut short, as a random run may do:
   - If the board is open, even at a single host, every host that's on is available, has the same
-    posts as the others, and has no post left to acknowledge.
+    posts as the others, and has no post still waiting. That a post stops waiting only when it's
+    acknowledged, or when its host goes off, is only tested.
   - If it's closed, every host that's on has a record that lists a host that's off or retired, and
     its wait names only remaining hosts that are off. With every remaining host on, the board is
     open.
 - `retire` retires just the hosts that it names, unless none would be left, and then it retires
-  none. No other action retires a host, so a run without it loses no post.
-- Every lost post is marked as told by the end of its action, and no other is. The line that tells
-  of it is only tested.
-- The board is announced as closed each time that it closes, and as reopened each time that it
-  reopens, and at no other time. A host is "available again" only on a board that was already open.
-  The words of those three lines are only tested.
+  none. No other action retires a host, so a run without it loses no acknowledged post.
+- The posts that are picked out to be reported as lost are just the acknowledged ones that are lost.
+- Announcements that the board has closed and that it has reopened take turns, and after each action
+  the latest is true. A host is "available again" only while the board is announced as open. That
+  there's never a needless pair of "closed" and "reopens" is only tested.
 - A status's first line says that the board is open if a host is available, and closed if none is.
 
 The proofs take each write to a host's disk to be whole and permanent, as it is in the simulator.
-They don't rule out a panic, or hosts that go on sending messages for ever. They stop before the
-script is read and before the text is printed.
+They don't rule out a panic, or hosts that go on sending messages for ever. They don't cover
+reading the script or printing, so the lines that tell of all this are only tested, apart from how a
+status begins.
 
 **Only tested,** on examples and random runs:
 - The board reopens as soon as the hosts that really went down last are back, or if one of them is
@@ -136,8 +136,9 @@ script is read and before the text is printed.
 - Each loss is reported once, in the order acknowledged, and counted in the status.
 - Random runs that retire nobody print what they did before there was retiring, and scripts without
   `drop` what they did before there was dropping. Twenty of each are pinned.
-- A drop makes its sender report afresh only if both hosts stay on until the release.
-- Switching on the hosts that a wait names, and any that it goes on to name, ends it.
+- The drop itself makes its sender report afresh only if both hosts stay on until the release.
+- With no link held, switching on the hosts that a wait names, and any that it goes on to name, ends
+  it.
 - A returning host also copies the unacknowledged posts that the remaining hosts it lists held when
   it came back.
 - A post at an available host is taken. A host acknowledges its posts in order, once each, and none
