@@ -1,3 +1,4 @@
+import crc
 import ./host { Host }
 import ./rough_runs {
   any_action_or_mishap, any_action_or_retirement, any_max_deliveries, host_names,
@@ -412,4 +413,37 @@ test "a drop takes just the reports on its link, changes no host, and says one l
   }
 
   expect dropped_count > 100
+}
+
+// Whether the action leaves every host, link and message as it was.
+fn changes_nothing(simulation: Simulation, action: Action) -> Bool {
+  var played = simulation
+  _ = played.play(action)
+  played.cluster.hosts == simulation.cluster.hosts
+    and played.held == simulation.held
+    and played.cluster.in_flight == simulation.cluster.in_flight
+}
+
+// What happened, without the waits or the hosts that an acknowledgment counts.
+fn events_in(story: Str) -> Text {
+  story.lines()
+    .filter(line => not line.contains(" wait"))
+    .map(line => "{line.cut_text(", stored at ").0}\n")
+    .join("")
+}
+
+test "lines that change something play as they always have, seed for seed" {
+  (cuts_short, pinned) = each((false, u32(1580875449)), (true, u32(3101562231)))
+  var checksum = u32(0)
+  for seed in 0..200 {
+    var rng = random.new(seed), simulation = Simulation(host_names[..2 + seed % 4], seed)
+    for step in 0..80 {
+      action = any_action_or_mishap(edit rng, simulation, step, retires_hosts: true, drops: true)
+      if changes_nothing(simulation, action) { continue }
+      story = simulation.play(action, if cuts_short { any_max_deliveries(edit rng) } else { none })
+      checksum = crc.crc32(checksum, events_in(story))
+    }
+  }
+
+  expect checksum == pinned
 }
