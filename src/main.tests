@@ -608,3 +608,81 @@ test "a drop that doesn't name two different hosts plays nothing" with scenarios
     }
   })
 }
+
+test "a wait that names no available host says where the board is open" with scenarios {
+  expect_transcript(
+    "hosts ann bo cy",
+    """
+      > off cy
+        cy goes off.
+        ann and bo record who is running: ann and bo.
+      > off ann
+        ann goes off.
+        bo records who is running: bo.
+      > on cy
+        cy is back with 0 posts. Its record lists ann, bo and cy.
+        cy is available again, with 0 posts.
+        bo and cy record who is running: bo and cy.
+      > off bo
+        bo goes off.
+        cy records who is running: cy.
+      > hold cy ann
+      > on ann
+        ann is back with 0 posts. Its record lists ann and bo.
+        ann waits for bo (off), which might hold newer posts. The board is open at cy, so the wait ends when the delayed messages arrive.
+      > status
+        The board is open, and has acknowledged 0 posts.
+        ann: returning, 0 posts, record lists ann and bo.
+        bo: off, 0 posts, record lists bo and cy.
+        cy: available, 0 posts, record lists cy.
+        ann waits for bo (off), which might hold newer posts. The board is open at cy, so the wait ends when the delayed messages arrive.
+      > on bo
+        bo is back with 0 posts. Its record lists bo and cy.
+        bo is available again, with 0 posts.
+        bo and cy record who is running: ann, bo and cy.
+        ann waits for cy (on, but delayed), which might hold newer posts.
+      > release cy ann
+        ann is available again, with 0 posts.
+        ann records who is running: ann, bo and cy.
+      """,
+  )
+}
+
+test "a wait is told again as the hosts at which the board is open go off" with scenarios {
+  expect_transcript(
+    "hosts ann bo cy dee",
+    """
+      > off cy dee
+        cy goes off.
+        dee goes off.
+        ann and bo record who is running: ann and bo.
+      > off ann
+        ann goes off.
+        bo records who is running: bo.
+      > on cy
+        cy is back with 0 posts. Its record lists ann, bo, cy and dee.
+        cy is available again, with 0 posts.
+        bo and cy record who is running: bo and cy.
+      > on dee
+        dee is back with 0 posts. Its record lists ann, bo, cy and dee.
+        dee is available again, with 0 posts.
+        bo, cy and dee record who is running: bo, cy and dee.
+      > off bo
+        bo goes off.
+        cy and dee record who is running: cy and dee.
+      > hold cy ann
+      > hold dee ann
+      > on ann
+        ann is back with 0 posts. Its record lists ann and bo.
+        ann waits for bo (off), which might hold newer posts. The board is open at cy and dee, so the wait ends when the delayed messages arrive.
+      > off dee
+        dee goes off.
+        cy records who is running: cy.
+        ann waits for bo (off), which might hold newer posts. The board is open at cy, so the wait ends when the delayed messages arrive.
+      > off cy
+        cy goes off.
+        No host is available, so the board is closed.
+        ann waits for bo (off), which might hold newer posts.
+      """,
+  )
+}
