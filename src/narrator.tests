@@ -40,6 +40,9 @@ fn without_asides(line: Str) -> Text {
 
 const punctuation = ascii_set(",.:\"[]")
 
+// How a returning host's wait may end.
+const open_board_form = " The board is open at H so the wait ends when the delayed messages arrive"
+
 // What the reader has been told of one host.
 data Belief {
   phase: Phase = :available,
@@ -50,6 +53,7 @@ data Belief {
   awaited_off: List<HostId> = [],
   awaited_retired: List<HostId> = [],
   not_ruled_out: List<HostId> = [],  // The retired hosts that its wait is blamed on.
+  open_at: List<HostId> = [],        // Where its wait says that the board is open.
 }
 
 type Reader {
@@ -93,7 +97,7 @@ fn Reader.read_line(edit self, line: Str, before: [Host], after: Simulation) {
   subjects = groups.first() else []
   id = subjects.first() else 0
   phase = @beliefs[id].phase
-  match form {
+  match form.trim_suffix(open_board_form) {
     "H goes off" | "H goes off leaving N post unacknowledged" => {
       expect phase is not :off and number == @beliefs[id].pending.size
       @beliefs[id] = Belief { phase: :off, running: [] }
@@ -206,7 +210,8 @@ fn Reader.read_wait(edit self, line: Str, groups: [List<HostId>], phase: Phase) 
     @beliefs[id].awaited_off = groups[1].filter(other => line.contains("{host_names[other]} (off)"))
     @beliefs[id].awaited_retired =
       groups[1].filter(other => line.contains("{host_names[other]} (retired, notice delayed)"))
-    @beliefs[id].not_ruled_out = groups.get(2) else []
+    @beliefs[id].not_ruled_out = if line.contains("can't rule out") { groups[2] } else { [] }
+    @beliefs[id].open_at = if line.contains("is open at") { groups[groups.size - 1] } else { [] }
   }
 }
 
@@ -214,6 +219,7 @@ fn Reader.expect_to_know(edit self, cluster: Cluster) {
   expect @is_open == cluster.hosts.any(host => host.phase is :available)
   expect @acknowledged == cluster.receipts.map(receipt => (receipt.host, receipt.text))
   expect @retired == Set.of(cluster.hosts.filter(host => host.is_retired).map(host => host.id))
+  available = cluster.hosts.filter(host => host.phase is :available).map(host => host.id)
   for id, host in cluster.hosts {
     edit belief = @beliefs[id]
     expect belief.phase == host.phase
@@ -227,6 +233,12 @@ fn Reader.expect_to_know(edit self, cluster: Cluster) {
       )
       expect belief.awaited_retired == belief.awaited.filter(other => @retired.has(other))
       expect belief.not_ruled_out == listed(host).filter(other => host.record.retired.has(other))
+
+      // While the board is open, a returning host's wait mentions an available host. It lists them
+      // all if it waits for none of them, and no other wait lists any.
+      is_pointed_away =
+        host.phase is :returning and not belief.awaited.any(other => available.has(other))
+      expect belief.open_at == if is_pointed_away { available } else { [] }
     } else {
       belief.awaited = []
     }
@@ -301,7 +313,7 @@ fn Reader.follow(edit self, edit simulation: Simulation, action: Action, max_del
 }
 
 test "every explanation is true, and together they tell how things stand" {
-  (retires_hosts, drops, form_count) = each((false, false, 25), (true, false, 33), (true, true, 35))
+  (retires_hosts, drops, form_count) = each((false, false, 26), (true, false, 35), (true, true, 37))
   var forms_read = Set<Text>()
   for seed in 0..400 {
     count = 1 + seed % 5
