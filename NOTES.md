@@ -13,7 +13,8 @@
    post that isn't lost can be read, unchanged, at every available host, however late messages are.
 3. An acknowledged post is lost only when the last host that holds it is retired, and then the user
    is told.
-4. Every wait names the hosts that could end it.
+4. Every wait names the hosts that could end it. While the board is open, a returning host's wait
+   always mentions an available host.
 5. The board keeps taking posts down to a single survivor.
 6. Once the hosts that could have failed last are all back, the board reopens without the others.
    If one of them is retired, it takes a fresh answer from every remaining host.
@@ -24,6 +25,8 @@
 - A wait names the hosts that could have failed last, by the records combined so far, and that
   haven't answered. It may move on to a host that joined later, and a host that wasn't named can end
   it, as in examples/latecomer.txt.
+- If the board is open and a returning host's wait names no available host, its line ends by listing
+  every available host. That's part of the wait, which is told again whenever its words change.
 - A host reopens the board once all that could have failed last have confirmed its return. One that
   goes off before confirming is waited for again. If no message is late, they have to be on
   together. Otherwise some may be off again by the time that the board reopens.

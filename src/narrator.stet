@@ -215,7 +215,15 @@ fn Narrator.wait_of(self, host: Host, cluster: Cluster) -> Text? {
   }
 
   doubt = if host.must_ask_everyone() { " {@doubt_of(host)}." } else { "" }
-  "for {named}, which might hold newer posts.{doubt}"
+  "for {named}, which might hold newer posts.{doubt}{@way_in(awaited, cluster)}"
+}
+
+// A returning host that hasn't heard from the open board may name only hosts that can't let it in.
+fn Narrator.way_in(self, awaited: [HostId], cluster: Cluster) -> Text {
+  available =
+    cluster.hosts.filter_map(host => if host.phase is :available { host.id } else { none })
+  if available.is_empty() or awaited.any(id => available.has(id)) { return "" }
+  " The board is open at {@list(available)}, so the wait ends when the delayed messages arrive."
 }
 
 fn why_awaited(host: Host) -> Text {

@@ -32,17 +32,17 @@ sed -n -e 's/^  [0-9]*\. \[ann\] number //p' out > told
 sed -n 's/^  Lost: \[cy\] number //p' out >> told
 diff expected told
 
-# Runs that retire nobody play as they always have, seed for seed.
+# All that these random runs print is pinned, seed for seed.
 for seed in $(seq 1 20); do "$PROGRAM" random --steps 300 --seed "$seed"; done > out
-test "$(cksum < out)" = "4022243841 739238"
+test "$(cksum < out)" = "541163794 743213"
 
-# So do scripts that drop nothing. These are the lines of random runs that retire a host.
+# So is all that these scripts print. They're the lines of random runs that retire a host.
 for seed in $(seq 1 20); do
   echo "hosts ann bo cy dee" > script
   "$PROGRAM" random --steps 300 --retire 1 --seed "$seed" | sed -n 's/^> //p' >> script
   "$PROGRAM" run script --seed "$seed"
 done > out
-test "$(cksum < out)" = "322187370 623742"
+test "$(cksum < out)" = "3286450271 624446"
 
 # 2,000 posts are each dropped on their way to bo, and are all acknowledged after the release.
 {
