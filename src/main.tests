@@ -174,11 +174,11 @@ test "both commands take the same names for hosts, and show them as written" wit
   })
 }
 
-// Plays the lines of the transcript that begin with `>`, and expects all of it, whatever the seed.
-fn expect_transcript(hosts_line: Str, transcript: Str) {
+// Plays the lines of the transcript that begin with `>`, and expects all of it on each seed.
+fn expect_transcript(hosts_line: Str, transcript: Str, last_seed: Int = 10) {
   actions = transcript.lines().filter_map(line => line.strip_prefix("> ")).join("\n")
   with_tool(() => {
-    for seed in 1..=10 {
+    for seed in 1..=last_seed {
       expect story_of("{hosts_line}\n{actions}", seed) == "{transcript}\n"
     }
   })
@@ -684,5 +684,108 @@ test "a wait is told again as the hosts at which the board is open go off" with 
         No host is available, so the board is closed.
         ann waits for bo (off), which might hold newer posts.
       """,
+  )
+}
+
+test "a status doesn't change how a script ends" with scenarios {
+  expect_transcript(
+    "hosts ann bo cy",
+    """
+      > hold cy bo
+      > off ann cy bo
+        ann goes off.
+        cy goes off.
+        bo goes off.
+        No host is available, so the board is closed.
+      > status
+        The board is closed, and has acknowledged 0 posts.
+        ann: off, 0 posts, record lists ann, bo and cy.
+        bo: off, 0 posts, record lists ann, bo and cy.
+        cy: off, 0 posts, record lists ann, bo and cy.
+      > on cy bo ann
+        cy is back with 0 posts. Its record lists ann, bo and cy.
+        bo is back with 0 posts. Its record lists ann, bo and cy.
+        ann is back with 0 posts. Its record lists ann, bo and cy.
+        ann reopens the board with 0 posts.
+          Only ann, bo and cy could have failed last, and their copies are now combined.
+        ann records who is running: ann, bo and cy.
+        bo waits for cy (on, but delayed), which might hold newer posts. The board is open at ann, so the wait ends when the delayed messages arrive.
+        cy waits for bo (on, but delayed), which might hold newer posts. The board is open at ann, so the wait ends when the delayed messages arrive.
+      > off ann
+        ann goes off.
+        No host is available, so the board is closed.
+        bo waits for cy (on, but delayed), which might hold newer posts.
+        cy waits for bo (on, but delayed), which might hold newer posts.
+      > off bo
+        bo goes off.
+        cy waits for bo (off), which might hold newer posts.
+      > off cy
+        cy goes off.
+      > release cy bo
+      > on cy
+        cy is back with 0 posts. Its record lists ann, bo and cy.
+        cy waits for ann (off) and bo (off), which might hold newer posts.
+      > post cy Hi
+        Refused: cy isn't available yet.
+      > retire cy
+        cy goes off.
+        cy is retired.
+      """,
+    last_seed: 1,  // Which host reopens the board depends on the order of the messages.
+  )
+}
+
+test "refused and needless lines don't change how a script ends" with scenarios {
+  expect_transcript(
+    "hosts ann bo cy",
+    """
+      > hold cy bo
+      > off ann cy bo
+        ann goes off.
+        cy goes off.
+        bo goes off.
+        No host is available, so the board is closed.
+      > drop ann bo
+        Refused: the link from ann to bo isn't held.
+      > hold cy bo
+      > release bo ann
+      > off ann
+        ann is already off.
+      > read bo
+        Refused: bo is off.
+      > post cy Early
+        Refused: cy is off.
+      > retire ann bo cy
+        Refused: no host would be left.
+      > on cy bo ann
+        cy is back with 0 posts. Its record lists ann, bo and cy.
+        bo is back with 0 posts. Its record lists ann, bo and cy.
+        ann is back with 0 posts. Its record lists ann, bo and cy.
+        ann reopens the board with 0 posts.
+          Only ann, bo and cy could have failed last, and their copies are now combined.
+        ann records who is running: ann, bo and cy.
+        bo waits for cy (on, but delayed), which might hold newer posts. The board is open at ann, so the wait ends when the delayed messages arrive.
+        cy waits for bo (on, but delayed), which might hold newer posts. The board is open at ann, so the wait ends when the delayed messages arrive.
+      > off ann
+        ann goes off.
+        No host is available, so the board is closed.
+        bo waits for cy (on, but delayed), which might hold newer posts.
+        cy waits for bo (on, but delayed), which might hold newer posts.
+      > off bo
+        bo goes off.
+        cy waits for bo (off), which might hold newer posts.
+      > off cy
+        cy goes off.
+      > release cy bo
+      > on cy
+        cy is back with 0 posts. Its record lists ann, bo and cy.
+        cy waits for ann (off) and bo (off), which might hold newer posts.
+      > post cy Hi
+        Refused: cy isn't available yet.
+      > retire cy
+        cy goes off.
+        cy is retired.
+      """,
+    last_seed: 1,  // Which host reopens the board depends on the order of the messages.
   )
 }
