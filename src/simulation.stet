@@ -82,6 +82,10 @@ pub fn Simulation.play(edit self, action: Action, max_deliveries: Size? = none) 
   spec was_quiet = every packet in old @cluster.in_flight { (old self).holds_back(packet) }
   claim if action is :drop(link) and was_quiet { has_dropped(link, @held, old @cluster, @cluster) }
 
+  // If a script's line leaves every host, link and message as it was, it uses up none of the seed's
+  // numbers, so later packets arrive as they would have without it.
+  claim if was_quiet and is_unchanged(old self, self) { identical(@rng, old @rng) }
+
   match action {
     :on(ids) => for id in ids { @switch_on(id) }
     :off(ids) => @switch_off(ids)
@@ -116,6 +120,12 @@ pub fn Simulation.play(edit self, action: Action, max_deliveries: Size? = none) 
   if action is :status { @narrator.show_status(@cluster) }
   @narrator.explain(@cluster, repeats_waits: action is :on(_) | :off(_) | :retire(_) | :status)
   @narrator.take_story()
+}
+
+spec fn is_unchanged(before: Simulation, after: Simulation) -> Bool {
+  after.cluster.hosts == before.cluster.hosts
+    and after.cluster.in_flight == before.cluster.in_flight
+    and after.held == before.held
 }
 
 fn Simulation.switch_on(edit self, id: HostId) {

@@ -1,5 +1,6 @@
 import crc
 import ./host { Host }
+import ./script
 import ./rough_runs {
   any_action_or_mishap, any_action_or_retirement, any_max_deliveries, host_names,
 }
@@ -446,4 +447,30 @@ test "lines that change something play as they always have, seed for seed" {
   }
 
   expect checksum == pinned
+}
+
+test "a line that changes nothing never changes the rest of a script" {
+  var kinds_left_out = Set<Text>()
+  for seed in 0..300 {
+    var rng = random.new(seed), full = Simulation(host_names[..2 + seed % 4], seed)
+    var pruned = copy full
+    for step in 0..80 {
+      // Rough runs release only links that are held.
+      action = if rng.chance(0.05) {
+        Action.release(Link { from: ann, to: bo })
+      } else {
+        any_action_or_mishap(edit rng, full, step, retires_hosts: true, drops: true)
+      }
+
+      if changes_nothing(full, action) {
+        _ = full.play(action)
+        kinds_left_out.add(script.line_for(action, host_names).cut(' ').0)
+      } else {
+        expect full.play(action) == pruned.play(action)
+      }
+    }
+  }
+
+  // Each of the script's commands was left out somewhere.
+  expect kinds_left_out.size == 9
 }
