@@ -20,6 +20,7 @@
    If one of them is retired, it takes a fresh answer from every remaining host.
 7. With every remaining host on and no link held, the board is open.
 8. A message that was dropped never arrives, and a `drop` keeps the messages on every other link.
+9. A line that leaves every host, link and message as it was never changes the rest of a script.
 
 ## Other rules
 - A wait names the hosts that could have failed last, by the records combined so far, and that

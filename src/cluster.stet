@@ -46,6 +46,9 @@ pub type Cluster {
     @lost == old @lost and are_retired_alike(old @hosts, @hosts)
   }
 
+  // Only a user switches a host or gives it a post.
+  claim every method except [switch_on, switch_off, post] { are_used_alike(old @hosts, @hosts) }
+
   // A retired host stays off, and nothing that it sent is still on its way.
   claim every host in @hosts { host.phase is :off or not host.is_retired }
   claim every packet in @in_flight {
@@ -94,6 +97,14 @@ spec fn is_kept(receipt: Receipt, hosts: [Host]) -> Bool {
 pub spec fn are_retired_alike(before: [Host], after: [Host]) -> Bool {
   after.size == before.size
     and every id in 0..before.size { after[id].is_retired == before[id].is_retired }
+}
+
+// Whether the same hosts are on, and each has taken as many posts.
+pub spec fn are_used_alike(before: [Host], after: [Host]) -> Bool {
+  after.size == before.size and every id in 0..before.size {
+    (after[id].phase is :off) == (before[id].phase is :off)
+      and safety.posts(after[id], id) == safety.posts(before[id], id)
+  }
 }
 
 spec fn is_genuine(packet: Packet, hosts: [Host], sent: [Report]) -> Bool {
@@ -234,6 +245,7 @@ fn Cluster.send_retirement_notice(edit self, from: HostId, to: HostId) {
 
 pub fn Cluster.post(edit self, id: HostId, text: Str) {
   claim copies.posts_from(@hosts[id], id).last()?.text == text
+  claim safety.posts(@hosts[id], id) == safety.posts((old @hosts)[id], id) + 1
 
   @hosts[id].take_post(text)
   proof progress.host_has_news(old @hosts, @hosts, @history, @in_flight, id)
@@ -349,6 +361,9 @@ pub spec fn drops_just(from: HostId, to: HostId, before: [Packet], after: [Packe
 // Drops every report on a link. The notices stay, as they come from the network.
 pub fn Cluster.drop_reports(edit self, from: HostId, to: HostId) {
   claim @hosts == old @hosts and drops_just(from, to, old @in_flight, @in_flight)
+  claim @in_flight == old @in_flight or any packet in old @in_flight {
+    packet.from == from and packet.to == to and packet.body is :report(_)
+  }
 
   run = @hosts[from].run
   drops_present_run = @in_flight.any(

@@ -1,7 +1,9 @@
 // Drives a cluster through a series of actions, and delivers its packets in an order that a seed
 // decides.
 import random
-import ./cluster { Cluster, Packet, are_retired_alike, drops_just, has_available_host, is_at_rest }
+import ./cluster {
+  Cluster, Packet, are_retired_alike, are_used_alike, drops_just, has_available_host, is_at_rest,
+}
 import ./host { Host }
 import ./narrator { Narrator }
 import ./progress
@@ -86,8 +88,12 @@ pub fn Simulation.play(edit self, action: Action, max_deliveries: Size? = none) 
   // numbers, so later packets arrive as they would have without it.
   claim if was_quiet and is_unchanged(old self, self) { identical(@rng, old @rng) }
 
+  // Looking for a packet draws a number, even if all are held.
+  is_inert = not @would_change(action) and @cluster.in_flight.all(packet => @is_held(packet))
+
+  spec changes = @would_change(action)
   match action {
-    :on(ids) => for id in ids { @switch_on(id) }
+    :on(ids) => @switch_on_each(ids)
     :off(ids) => @switch_off(ids)
     :retire(ids) => @retire(ids)
     :post(id, text) => if @admits_users(id) {
@@ -101,9 +107,17 @@ pub fn Simulation.play(edit self, action: Action, max_deliveries: Size? = none) 
     :status => {}  // It's shown once the packets have arrived.
   }
 
+  prove if not changes { is_unchanged(old self, self) }
+  prove if changes and action is :on(_) | :off(_) | :post(_, _) {
+    not are_used_alike(old @cluster.hosts, @cluster.hosts)
+  }
+
+  spec acted = @cluster.hosts
   var delivered = 0
-  while delivered != max_deliveries and @pick_packet() is some(index) {
+  while not is_inert and delivered != max_deliveries and @pick_packet() is some(index) {
     invariant are_idle(@cluster.hosts)
+    invariant are_used_alike(acted, @cluster.hosts)
+    invariant if is_inert { is_unchanged(old self, self) and identical(@rng, old @rng) }
     invariant if action is :drop(link) and was_quiet {
       has_dropped(link, @held, old @cluster, @cluster)
         and every packet in @cluster.in_flight { @holds_back(packet) }
@@ -122,13 +136,70 @@ pub fn Simulation.play(edit self, action: Action, max_deliveries: Size? = none) 
   @narrator.take_story()
 }
 
+// Whether taking the action would change a host, a link or a message.
+fn Simulation.would_change(self, action: Action) -> Bool {
+  hosts = @cluster.hosts
+  match action {
+    :on(ids) => ids.any(id => hosts[id].phase is :off and not hosts[id].is_retired)
+    :off(ids) => ids.any(id => hosts[id].phase is not :off)
+    :retire(ids) => ids.any(id => not hosts[id].is_retired) and not @would_retire_all(ids)
+    :post(id, _) => hosts[id].phase is :available
+    :hold(link) => not @held.has(link)
+    :release(link) => @held.has(link)
+    :drop(link) => @held.has(link)
+      and @cluster.in_flight.any(
+        packet => packet.from == link.from and packet.to == link.to and packet.body is :report(_)
+      )
+    :read(_) | :status => false
+  }
+}
+
+fn Simulation.would_retire_all(self, ids: [HostId]) -> Bool {
+  @cluster.hosts.all(host => host.is_retired or ids.has(host.id))
+}
+
 spec fn is_unchanged(before: Simulation, after: Simulation) -> Bool {
   after.cluster.hosts == before.cluster.hosts
     and after.cluster.in_flight == before.cluster.in_flight
     and after.held == before.held
 }
 
+fn Simulation.switch_on_each(edit self, ids: [HostId]) {
+  claim are_retired_alike(old @cluster.hosts, @cluster.hosts)
+  claim if are_idle(old @cluster.hosts) { are_idle(@cluster.hosts) }
+  claim if any id in ids { can_start(old @cluster.hosts, id) } {
+    not are_used_alike(old @cluster.hosts, @cluster.hosts)
+  } else {
+    @cluster == old @cluster
+  }
+
+  for at, id in ids {
+    invariant are_retired_alike(old @cluster.hosts, @cluster.hosts)
+    invariant if are_idle(old @cluster.hosts) { are_idle(@cluster.hosts) }
+    invariant if any each in ids[..at] { can_start(old @cluster.hosts, each) } {
+      any other, host in old @cluster.hosts {
+        host.phase is :off and @cluster.hosts[other].phase is not :off
+      }
+    } else {
+      @cluster == old @cluster
+    }
+
+    @switch_on(id)
+  }
+}
+
+spec fn can_start(hosts: [Host], id: HostId) -> Bool {
+  id < hosts.size and hosts[id].phase is :off and not hosts[id].is_retired
+}
+
 fn Simulation.switch_on(edit self, id: HostId) {
+  claim safety.differ_only_at(old @cluster.hosts, @cluster.hosts, id)
+  claim if can_start(old @cluster.hosts, id) {
+    @cluster.hosts[id].phase is not :off
+  } else {
+    @cluster == old @cluster
+  }
+
   claim are_retired_alike(old @cluster.hosts, @cluster.hosts)
   claim if are_idle(old @cluster.hosts) { are_idle(@cluster.hosts) }
 
@@ -144,8 +215,20 @@ fn Simulation.switch_off(edit self, ids: [HostId]) {
   claim are_retired_alike(old @cluster.hosts, @cluster.hosts)
   claim if are_idle(old @cluster.hosts) { are_idle(@cluster.hosts) }
 
+  claim every id in ids { @cluster.hosts[id].phase is :off }
+  claim if every id in ids { (old @cluster.hosts)[id].phase is :off } { @cluster == old @cluster }
+
   was_open = @cluster.is_open()
-  for id in ids {
+  for at, id in ids {
+    invariant @cluster.hosts.size == old @cluster.hosts.size
+    invariant every each in ids[..at] {
+      each < @cluster.hosts.size and @cluster.hosts[each].phase is :off
+    }
+
+    invariant if every each in ids[..at] { (old @cluster.hosts)[each].phase is :off } {
+      @cluster == old @cluster
+    }
+
     invariant if are_idle(old @cluster.hosts) { are_idle(@cluster.hosts) }
 
     if @cluster.hosts[id].phase is :off {
@@ -170,16 +253,21 @@ spec fn retires_just(ids: [HostId], before: [Host], after: [Host]) -> Bool {
 fn Simulation.retire(edit self, ids: [HostId]) {
   claim if are_idle(old @cluster.hosts) { are_idle(@cluster.hosts) }
   claim retires_just(ids, old @cluster.hosts, @cluster.hosts)
+  claim if are_retired_alike(old @cluster.hosts, @cluster.hosts) { @cluster == old @cluster }
 
-  if @cluster.hosts.all(host => host.is_retired or ids.has(host.id)) {
-    return @narrator.refused_to_retire_all()
-  }
+  if @would_retire_all(ids) { return @narrator.refused_to_retire_all() }
 
   @switch_off(Set.of(ids).keys().filter(id => @cluster.hosts[id].phase is not :off))
   for at, id in ids {
     invariant if are_idle(old @cluster.hosts) { are_idle(@cluster.hosts) }
     invariant @narrator.told_open == has_available_host(@cluster.hosts)
     invariant every receipt in @narrator.told_lost { @cluster.lost.has(receipt) }
+    invariant if every each in ids {
+      each < (old @cluster.hosts).size and (old @cluster.hosts)[each].is_retired
+    } {
+      @cluster == old @cluster
+    }
+
     invariant progress.notices_flow(@cluster.hosts, @cluster.in_flight)
     invariant progress.reports_flow(@cluster.hosts, @cluster.in_flight)
     invariant @cluster.hosts.size == old @cluster.hosts.size
@@ -209,6 +297,9 @@ spec fn has_dropped(link: Link, held: Set<Link>, before: Cluster, after: Cluster
 
 fn Simulation.drop(edit self, link: Link) {
   claim has_dropped(link, @held, old @cluster, @cluster)
+  claim @cluster.in_flight == old @cluster.in_flight or any packet in old @cluster.in_flight {
+    packet.from == link.from and packet.to == link.to and packet.body is :report(_)
+  }
 
   if not @held.has(link) { return @narrator.refused_to_drop(link.from, link.to) }
   @cluster.drop_reports(link.from, link.to)
@@ -260,6 +351,8 @@ fn Simulation.deliver(edit self, index: Size) {
   claim are_retired_alike(old @cluster.hosts, @cluster.hosts)
   claim if are_idle(old @cluster.hosts) { are_idle(@cluster.hosts) }
 
+  claim are_used_alike(old @cluster.hosts, @cluster.hosts)
+
   (from, id) = (@cluster.in_flight[index].from, @cluster.in_flight[index].receiver())
   had = @cluster.hosts[id].record.post_count()
   @cluster.deliver(index)
@@ -274,12 +367,15 @@ fn Simulation.finish_work(edit self, id: HostId) {
     and is_idle(@cluster.hosts[id])
   claim are_retired_alike(old @cluster.hosts, @cluster.hosts)
 
+  claim are_used_alike(old @cluster.hosts, @cluster.hosts)
+
   was_open = @cluster.is_open()
   while @cluster.work(id) is some(duty) {
     invariant every other, host in @cluster.hosts {
       other == id or host == (old @cluster.hosts)[other]
     }
 
+    invariant are_used_alike(old @cluster.hosts, @cluster.hosts)
     invariant @narrator.told_open == has_available_host(@cluster.hosts)
     invariant was_open == @narrator.told_open
       or (id < @cluster.hosts.size and @cluster.hosts[id].phase is :available)
