@@ -789,3 +789,30 @@ test "refused and needless lines don't change how a script ends" with scenarios 
     last_seed: 1,  // Which host reopens the board depends on the order of the messages.
   )
 }
+
+test "a post that's dropped between hosts that stay on arrives after the release" with scenarios {
+  expect_transcript(
+    "hosts ann bo",
+    """
+      > hold ann bo
+      > post ann Hi
+        ann waits for bo (on, but delayed) to store a post, or to be reported down.
+      > drop ann bo
+        Messages on their way from ann to bo are dropped.
+      > release ann bo
+        ann acknowledges "Hi", stored at ann and bo.
+      > read bo
+        1. [ann] Hi
+      """,
+  )
+}
+
+test "a post that's dropped while its author is on is sent again with the author's next news"
+    with scenarios {
+  with_tool(() => {
+    script =
+      "hosts ann bo cy; hold ann bo; hold ann cy; post ann Secret; drop ann bo; drop ann cy; "
+        + "off cy; off ann; release ann bo; release ann cy; read bo"
+    expect story_of(script.replace("; ", "\n"), each(1..=5)).ends_with("  1. [ann] Secret\n")
+  })
+}

@@ -474,3 +474,49 @@ test "a line that changes nothing never changes the rest of a script" {
   // Each of the script's commands was left out somewhere.
   expect kinds_left_out.size == 9
 }
+
+// README.md's way to keep a post on its author's disk.
+fn advice(author: HostId, host_count: Size) -> List<Action> {
+  links =
+    List.filled_by(host_count, to => Link { from: author, to }).filter(link => link.to != author)
+  links.map(link => Action.hold(link))
+    + [Action.post(author, "secret")]
+    + links.map(link => Action.drop(link))
+    + [Action.off([author])]
+}
+
+fn holders_of(text: Str, simulation: Simulation) -> List<HostId> {
+  simulation.cluster.hosts.filter(host => board_texts(host).has(text)).map(host => host.id)
+}
+
+test "the README's advice keeps a post on its author's disk until the author returns" {
+  var returned_count = 0
+  for seed in 0..1000 {
+    count = 2 + seed % 4
+    var rng = random.new(seed), simulation = Simulation(host_names[..count], seed)
+    author = rng.below(count)
+    var to_do = advice(author, count)
+    for step in 0..120 {
+      other = any_action_or_mishap(edit rng, simulation, step, retires_hosts: true, drops: true)
+      is_posted = not holders_of("secret", simulation).is_empty()
+      action = match other {
+        // Anything else may come between the steps. But the author doesn't return after posting,
+        // and its links stay held until they're dropped.
+        :on(ids) if is_posted and ids.has(author) => continue
+        :release(link) if link.from == author and to_do.has(:drop(link)) => continue
+        _ if not to_do.is_empty() and rng.chance(0.3) => to_do.remove(0)
+        else => other
+      }
+
+      _ = simulation.play(action, any_max_deliveries(edit rng))
+      expect holders_of("secret", simulation).all(id => id == author)
+    }
+
+    for link in simulation.held.keys() { _ = simulation.play(:release(link)) }
+    _ = simulation.play(:on(List.filled_by(count, id => id)))
+    if holders_of("secret", simulation).size > 1 { returned_count += 1 }
+  }
+
+  // The runs would show little if the post had been refused, or couldn't have spread.
+  expect returned_count > 200
+}
