@@ -1,10 +1,7 @@
 # Notes
 
 ## Open questions about the spec
-- Should a `drop` between two hosts that stay on leave them waiting? The ticket doesn't say that
-  anything is sent again. But then a post might never be acknowledged, or the board stay closed with
-  every host on and no link held, against rules 4 to 7. So the sender reports afresh once the link
-  is released (see Dropping), unless either host has gone off by then.
+None.
 
 ## Rules that must always hold
 1. The board never reopens while an absent host that isn't retired might hold newer acknowledged

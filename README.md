@@ -59,8 +59,11 @@ with all that survives, once every remaining host has answered:
 
 `drop` shows a host losing what was queued at its modem. It keeps the notices of crashes and
 retirements, which come from the network. If both hosts stay on until the link is released, the
-sender then reports afresh, so that nobody waits for ever. To keep a post on its author's disk, hold
-and drop each link that carries it, and switch the author off before releasing them.
+sender then reports afresh, so that nobody waits for ever.
+
+To keep a post on its author's disk, hold every link from the author before posting, even those to
+hosts that are off. Switch the author off, and only then drop those links. Don't release one before
+it's dropped. The post then stays there until the author returns, whatever else happens.
 
 The command exits with 2, and plays nothing, if an option or the script is wrong.
 
@@ -137,6 +140,8 @@ status begins.
 - Random runs that retire nobody print what they did before there was retiring, and scripts without
   `drop` what they did before there was dropping. Twenty of each are pinned.
 - The drop itself makes its sender report afresh only if both hosts stay on until the release.
+- The way above to keep a post on its author's disk works, with any other actions between its steps
+  and after them.
 - With no link held, switching on the hosts that a wait names, and any that it goes on to name, ends
   it.
 - A returning host also copies the unacknowledged posts that the remaining hosts it lists held when

@@ -480,9 +480,8 @@ fn advice(author: HostId, host_count: Size) -> List<Action> {
   links =
     List.filled_by(host_count, to => Link { from: author, to }).filter(link => link.to != author)
   links.map(link => Action.hold(link))
-    + [Action.post(author, "secret")]
+    + [Action.post(author, "secret"), :off([author])]
     + links.map(link => Action.drop(link))
-    + [Action.off([author])]
 }
 
 fn holders_of(text: Str, simulation: Simulation) -> List<HostId> {
@@ -491,13 +490,14 @@ fn holders_of(text: Str, simulation: Simulation) -> List<HostId> {
 
 test "the README's advice keeps a post on its author's disk until the author returns" {
   var returned_count = 0
-  for seed in 0..1000 {
+  for seed in 0..1500 {
     count = 2 + seed % 4
     var rng = random.new(seed), simulation = Simulation(host_names[..count], seed)
     author = rng.below(count)
     var to_do = advice(author, count)
     for step in 0..120 {
-      other = any_action_or_mishap(edit rng, simulation, step, retires_hosts: true, drops: true)
+      other =
+        any_action_or_mishap(edit rng, simulation, step, retires_hosts: seed < 1000, drops: true)
       is_posted = not holders_of("secret", simulation).is_empty()
       action = match other {
         // Anything else may come between the steps. But the author doesn't return after posting,
