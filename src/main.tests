@@ -816,3 +816,68 @@ test "a post that's dropped while its author is on is sent again with the author
     expect story_of(script.replace("; ", "\n"), each(1..=5)).ends_with("  1. [ann] Secret\n")
   })
 }
+
+test "a wait counts the posts that are waiting, and names the hosts that hold up the oldest"
+    with scenarios {
+  expect_transcript(
+    "hosts ann bo cy",
+    """
+      > hold bo ann
+      > post ann One
+        ann waits for bo (on, but delayed) to store a post, or to be reported down.
+      > hold cy ann
+      > post ann Two
+        ann waits for bo (on, but delayed) to store the first of 2 posts, or to be reported down.
+      > post ann Three
+        ann waits for bo (on, but delayed) to store the first of 3 posts, or to be reported down.
+      > status
+        The board is open, and has acknowledged 0 posts.
+        ann: available, 3 posts, record lists ann, bo and cy.
+        bo: available, 3 posts, record lists ann, bo and cy.
+        cy: available, 3 posts, record lists ann, bo and cy.
+        ann waits for bo (on, but delayed) to store the first of 3 posts, or to be reported down.
+      > release bo ann
+        ann acknowledges "One", stored at ann, bo and cy.
+        ann waits for cy (on, but delayed) to store the first of 2 posts, or to be reported down.
+      > release cy ann
+        ann acknowledges "Two", stored at ann, bo and cy.
+        ann acknowledges "Three", stored at ann, bo and cy.
+      """,
+  )
+}
+
+test "a post stays on its author's disk if its links are held first and dropped last"
+    with scenarios {
+  expect_transcript(
+    "hosts ann bo cy",
+    """
+      > hold ann bo
+      > hold ann cy
+      > post ann Secret
+        ann waits for bo (on, but delayed) and cy (on, but delayed) to store a post, or to be reported down.
+      > off cy
+        cy goes off.
+        ann and bo record who is running: ann and bo.
+        ann waits for bo (on, but delayed) to store a post, or to be reported down.
+      > post ann Another
+        ann waits for bo (on, but delayed) to store the first of 2 posts, or to be reported down.
+      > off ann
+        ann goes off, leaving 2 posts unacknowledged.
+      > drop ann bo
+        Messages on their way from ann to bo are dropped.
+      > drop ann cy
+        Messages on their way from ann to cy are dropped.
+      > release ann bo
+        bo records who is running: bo.
+      > release ann cy
+      > on cy
+        cy is back with 0 posts. Its record lists ann, bo and cy.
+        cy is available again, with 0 posts.
+        bo and cy record who is running: bo and cy.
+      > read bo
+        There are no posts.
+      > read cy
+        There are no posts.
+      """,
+  )
+}
