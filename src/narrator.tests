@@ -48,6 +48,7 @@ data Belief {
   phase: Phase = :available,
   post_count: Int = 0,       // Only kept up while the host is returning.
   pending: List<Text> = [],  // The posts that it took in this run and hasn't acknowledged.
+  told_pending: Int = 0,     // How many posts its latest wait counted.
   running: List<HostId>,
   awaited: List<HostId> = [],
   awaited_off: List<HostId> = [],
@@ -161,7 +162,12 @@ fn Reader.read_line(edit self, line: Str, before: [Host], after: Simulation) {
     "H wait for H which might hold newer post"
       | "H wait for H which might hold newer post The record can't rule out H now retired" =>
         @read_wait(line, groups, :returning)
-    "H wait for H to store a post or to be reported down" => @read_wait(line, groups, :available)
+    "H wait for H to store a post or to be reported down"
+        | "H wait for H to store the first of N post or to be reported down" => {
+      @read_wait(line, groups, :available)
+      expect form.contains("first of") == (number > 1)
+      for subject in subjects { @beliefs[subject].told_pending = max(number, 1) }
+    }
     "H is already on" => expect phase is not :off
     "H is already off" | "Refused H is off" => expect phase is :off and not @retired.has(id)
     "H is retired" => {
@@ -228,6 +234,7 @@ fn Reader.expect_to_know(edit self, cluster: Cluster) {
 
     if host.phase is :returning or not belief.pending.is_empty() {
       expect not belief.awaited.is_empty() and belief.awaited == host.awaited()
+      expect belief.told_pending == belief.pending.size
       expect belief.awaited_off == belief.awaited.filter(
         other => cluster.hosts[other].phase is :off and not @retired.has(other)
       )
@@ -252,6 +259,9 @@ fn expect_full_answer(action: Action, story: Str, before: [Host]) {
     :read(id) | :post(id, _) if before[id].phase is not :available => {
       expect story.starts_with("  Refused: {host_names[id]} ")
     }
+    // A post that's taken is answered at once, by its own acknowledgment or by its host's wait.
+    :post(id, text) => expect story.contains("  {host_names[id]} acknowledges \"{text}\"")
+      or sentences.any(each => each.form.starts_with("H wait") and each.groups[0].has(id))
     :read(id) => {
       shown = sentences.filter(each => each.form == "N H N").map(each => "{each.number}")
       expect shown == before[id].record.board().map(((_, post)) => post.text)
@@ -273,7 +283,7 @@ fn expect_full_answer(action: Action, story: Str, before: [Host]) {
       for id in 0..before.size { expect story.count("  {host_names[id]}: ") == 1 }
     }
     :drop(link) => expect sentences[0].groups == [[link.from], [link.to]]
-    :post(_, _) | :hold(_) | :release(_) => {}
+    :hold(_) | :release(_) => {}
   }
 
   // A restart is explained by putting each host either among the last or before them, unless the
@@ -313,7 +323,7 @@ fn Reader.follow(edit self, edit simulation: Simulation, action: Action, max_del
 }
 
 test "every explanation is true, and together they tell how things stand" {
-  (retires_hosts, drops, form_count) = each((false, false, 26), (true, false, 35), (true, true, 37))
+  (retires_hosts, drops, form_count) = each((false, false, 27), (true, false, 36), (true, true, 38))
   var forms_read = Set<Text>()
   for seed in 0..400 {
     count = 1 + seed % 5
