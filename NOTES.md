@@ -18,6 +18,7 @@ None.
 7. With every remaining host on and no link held, the board is open.
 8. A message that was dropped never arrives, and a `drop` keeps the messages on every other link.
 9. A line that leaves every host, link and message as it was never changes the rest of a script.
+10. Every post is answered at once, by a refusal, its acknowledgment or its host's wait.
 
 ## Other rules
 - A wait names the hosts that could have failed last, by the records combined so far, and that
@@ -37,6 +38,9 @@ None.
   posts. Otherwise it names the ones that hold unacknowledged posts which the board lacks.
 - In a wait, "on, but delayed" means that the host's answer hasn't come. That may be because a link
   is held, or because that host is waiting too.
+- With two or more posts waiting, a host's wait counts them, and names the hosts that hold up the
+  oldest. A post that isn't acknowledged at once is always followed by that wait, even if an earlier
+  post's acknowledgment leaves its words as they were.
 - A host that isn't available refuses both posts and reads.
 - A read shows all that the host holds, and neither hides nor marks unacknowledged posts. Such a
   post stays on the disks that it reached, so it can be read, be missing after a restart, and appear

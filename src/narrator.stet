@@ -128,6 +128,10 @@ pub fn Narrator.rejoined(edit self, host: Host) {
   @say("{@names[host.id]} is available again, with {posts(host.record.post_count())}.")
 }
 
+// If the post has to wait, that's its answer, even where the wait reads as it did for an earlier
+// one.
+pub fn Narrator.took_post(edit self, id: HostId) { @told_waits[id] = none }
+
 pub fn Narrator.acknowledged(edit self, host: Host, text: Str) {
   @say("{@names[host.id]} acknowledges \"{text}\", stored at {@list(host.record.listed())}.")
 }
@@ -211,7 +215,9 @@ fn Narrator.wait_of(self, host: Host, cluster: Cluster) -> Text? {
 
   named = in_words(awaited.map(id => "{@names[id]} ({why_awaited(cluster.hosts[id])})"))
   if host.phase is :available {
-    return "for {named} to store a post, or to be reported down."
+    pending = host.unacknowledged_count()
+    oldest = if pending == 1 { "a post" } else { "the first of {posts(pending)}" }
+    return "for {named} to store {oldest}, or to be reported down."
   }
 
   doubt = if host.must_ask_everyone() { " {@doubt_of(host)}." } else { "" }

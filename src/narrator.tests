@@ -405,3 +405,12 @@ test "a host that comes back to an open board doesn't reopen it, even while a li
 
     """
 }
+
+test "a post is answered by its wait, even if that reads as it did for the post before" {
+  var simulation = Simulation(host_names[..2], 1)
+  wait = "  ann waits for bo (on, but delayed) to store a post, or to be reported down.\n"
+  expect simulation.play(:post(0, "first"), 1) == wait
+  _ = simulation.play(:hold(Link { from: 0, to: 1 }), 0)
+  expect simulation.play(:post(0, "second"))
+    == "  ann acknowledges \"first\", stored at ann and bo.\n{wait}"
+}

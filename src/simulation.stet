@@ -98,6 +98,7 @@ pub fn Simulation.play(edit self, action: Action, max_deliveries: Size? = none) 
     :retire(ids) => @retire(ids)
     :post(id, text) => if @admits_users(id) {
       @cluster.post(id, text)
+      @narrator.took_post(id)
       @finish_work(id)
     }
     :read(id) => if @admits_users(id) { @narrator.show_board(@cluster.hosts[id]) }

@@ -42,7 +42,8 @@ test "a held link delays posts without piling up reports" {
   var simulation = after([:off([cy, dee]), :hold(link)])
   expect simulation.play(:post(ann, "first"))
     == "  ann waits for bo (on, but delayed) to store a post, or to be reported down.\n"
-  expect simulation.play(:post(ann, "second")) == ""
+  expect simulation.play(:post(ann, "second"))
+    == "  ann waits for bo (on, but delayed) to store the first of 2 posts, or to be reported down.\n"
   expect simulation.cluster.in_flight.size == 1
   expect simulation.play(:release(link)) == """
       ann acknowledges "first", stored at ann and bo.

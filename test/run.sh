@@ -34,7 +34,7 @@ diff expected told
 
 # All that these random runs print is pinned, seed for seed.
 for seed in $(seq 1 20); do "$PROGRAM" random --steps 300 --seed "$seed"; done > out
-test "$(cksum < out)" = "541163794 743213"
+test "$(cksum < out)" = "301506033 744405"
 
 # So is all that these scripts print. They're the lines of random runs that retire a host.
 for seed in $(seq 1 20); do
@@ -42,7 +42,7 @@ for seed in $(seq 1 20); do
   "$PROGRAM" random --steps 300 --retire 1 --seed "$seed" | sed -n 's/^> //p' >> script
   "$PROGRAM" run script --seed "$seed"
 done > out
-test "$(cksum < out)" = "3286450271 624446"
+test "$(cksum < out)" = "3170385532 624841"
 
 # 2,000 posts are each dropped on their way to bo, and are all acknowledged after the release.
 {
