@@ -881,3 +881,22 @@ test "a post stays on its author's disk if its links are held first and dropped 
       """,
   )
 }
+
+test "an acknowledgment doesn't count a retired host whose notice is held" with scenarios {
+  expect_transcript(
+    "hosts ann bo cy",
+    """
+      > hold bo ann
+      > post ann Hi
+        ann waits for bo (on, but delayed) to store a post, or to be reported down.
+      > hold cy ann
+      > hold cy bo
+      > retire cy
+        cy goes off.
+        cy is retired.
+        ann waits for bo (on, but delayed) to store a post, or to be reported down.
+      > release bo ann
+        ann acknowledges "Hi", stored at ann and bo.
+      """,
+  )
+}
