@@ -150,7 +150,16 @@ fn Reader.read_line(edit self, line: Str, before: [Host], after: Simulation) {
     }
     "H acknowledges N stored at H" => {
       expect phase is :available and groups[1].has(id)
-      for holder in groups[1] { expect texts(hosts[holder].record).has("{number}") }
+
+      // It counts only copies that still exist, and leaves out no available host.
+      for holder in groups[1] {
+        expect not @retired.has(holder) and texts(hosts[holder].record).has("{number}")
+      }
+
+      for other, belief in @beliefs {
+        expect belief.phase is not :available or groups[1].has(other)
+      }
+
       expect @beliefs[id].pending.first() == "{number}"
       @beliefs[id].pending.remove(0)
       @acknowledged.push((id, "{number}"))
