@@ -67,6 +67,8 @@ None.
   still followed by every wait.
 - A host stores the news of a retirement with its record. So it passes the news on, and still knows
   after a restart, even if its own notice is held.
+- An acknowledgment names the hosts that its own host's record lists, even those that are off, but
+  none that's retired, whether or not the notice has come.
 - A record lists a retired host until an available host outlives it. While a returning host's record
   lists one that it knows is retired, it needs a fresh answer from every other remaining host, even
   if the retired host had answered it.

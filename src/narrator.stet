@@ -132,8 +132,10 @@ pub fn Narrator.rejoined(edit self, host: Host) {
 // one.
 pub fn Narrator.took_post(edit self, id: HostId) { @told_waits[id] = none }
 
-pub fn Narrator.acknowledged(edit self, host: Host, text: Str) {
-  @say("{@names[host.id]} acknowledges \"{text}\", stored at {@list(host.record.listed())}.")
+pub fn Narrator.acknowledged(edit self, host: Host, text: Str, cluster: Cluster) {
+  // The host's record can still list one that's retired, whose copy is gone.
+  holders = host.record.listed().filter(other => not cluster.hosts[other].is_retired)
+  @say("{@names[host.id]} acknowledges \"{text}\", stored at {@list(holders)}.")
 }
 
 pub fn Narrator.refused(edit self, host: Host) {

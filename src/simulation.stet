@@ -386,7 +386,7 @@ fn Simulation.finish_work(edit self, id: HostId) {
       :become_available => @narrator.reopened(@cluster.hosts[id], @cluster)
       :acknowledge => {
         receipt = @cluster.receipts.last() else panic("acknowledging a post makes a receipt")
-        @narrator.acknowledged(@cluster.hosts[id], receipt.text)
+        @narrator.acknowledged(@cluster.hosts[id], receipt.text, @cluster)
       }
       :report_to(_) => @discard_superseded_report()
       :join | :mourn(_) => {}

@@ -521,3 +521,14 @@ test "the README's advice keeps a post on its author's disk until the author ret
   // The runs would show little if the post had been refused, or couldn't have spread.
   expect returned_count > 200
 }
+
+test "an acknowledgment counts a host that's off, but not one that's retired" {
+  late = Link { from: bo, to: ann }
+  var simulation = after([:hold(late), :post(ann, "hi")])
+  for from in [cy, dee] {
+    for to in [ann, bo] { _ = simulation.play(:hold(Link { from, to })) }
+  }
+
+  for action in [Action.off([cy]), :retire([dee])] { _ = simulation.play(action) }
+  expect simulation.play(:release(late)) == "  ann acknowledges \"hi\", stored at ann, bo and cy.\n"
+}
