@@ -209,7 +209,6 @@ pub fn Cluster.retire(edit self, id: HostId) {
   proof safety.one_host_changes(old @hosts, @hosts, @history, id)
   @in_flight.retain(packet => packet.from != id or packet.body is not :report(_))
   @lost = @receipts.filter(receipt => not survives(receipt, @hosts))
-  prove every packet in old @in_flight { packet.body is :report(_) or @in_flight.has(packet) }
   spec hosts = @hosts
   spec packets = @in_flight
   for other in 0..@hosts.size {

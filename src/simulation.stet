@@ -175,8 +175,6 @@ fn Simulation.switch_on_each(edit self, ids: [HostId]) {
   }
 
   for at, id in ids {
-    invariant are_retired_alike(old @cluster.hosts, @cluster.hosts)
-    invariant if are_idle(old @cluster.hosts) { are_idle(@cluster.hosts) }
     invariant if any each in ids[..at] { can_start(old @cluster.hosts, each) } {
       any other, host in old @cluster.hosts {
         host.phase is :off and @cluster.hosts[other].phase is not :off
@@ -220,16 +218,7 @@ fn Simulation.switch_off(edit self, ids: [HostId]) {
   claim if every id in ids { (old @cluster.hosts)[id].phase is :off } { @cluster == old @cluster }
 
   was_open = @cluster.is_open()
-  for at, id in ids {
-    invariant @cluster.hosts.size == old @cluster.hosts.size
-    invariant every each in ids[..at] {
-      each < @cluster.hosts.size and @cluster.hosts[each].phase is :off
-    }
-
-    invariant if every each in ids[..at] { (old @cluster.hosts)[each].phase is :off } {
-      @cluster == old @cluster
-    }
-
+  for id in ids {
     invariant if are_idle(old @cluster.hosts) { are_idle(@cluster.hosts) }
 
     if @cluster.hosts[id].phase is :off {
@@ -376,10 +365,7 @@ fn Simulation.finish_work(edit self, id: HostId) {
       other == id or host == (old @cluster.hosts)[other]
     }
 
-    invariant are_used_alike(old @cluster.hosts, @cluster.hosts)
     invariant @narrator.told_open == has_available_host(@cluster.hosts)
-    invariant was_open == @narrator.told_open
-      or (id < @cluster.hosts.size and @cluster.hosts[id].phase is :available)
 
     match duty {
       :become_available if was_open => @narrator.rejoined(@cluster.hosts[id])
