@@ -88,10 +88,10 @@ pub fn Simulation.play(edit self, action: Action, max_deliveries: Size? = none) 
   // numbers, so later packets arrive as they would have without it.
   claim if was_quiet and is_unchanged(old self, self) { identical(@rng, old @rng) }
 
-  // Looking for a packet draws a number, even if all are held.
-  is_inert = not @would_change(action) and @cluster.in_flight.all(packet => @is_held(packet))
+  // Looking for a packet draws a number even if all are held, so an inert action doesn't look.
+  changes = @would_change(action)
+  is_inert = not changes and @cluster.in_flight.all(packet => @is_held(packet))
 
-  spec changes = @would_change(action)
   match action {
     :on(ids) => @switch_on_each(ids)
     :off(ids) => @switch_off(ids)
@@ -108,6 +108,7 @@ pub fn Simulation.play(edit self, action: Action, max_deliveries: Size? = none) 
     :status => {}  // It's shown once the packets have arrived.
   }
 
+  // `would_change` is right, and no packet can undo what a user has done to a host.
   prove if not changes { is_unchanged(old self, self) }
   prove if changes and action is :on(_) | :off(_) | :post(_, _) {
     not are_used_alike(old @cluster.hosts, @cluster.hosts)
@@ -213,7 +214,6 @@ fn Simulation.switch_on(edit self, id: HostId) {
 fn Simulation.switch_off(edit self, ids: [HostId]) {
   claim are_retired_alike(old @cluster.hosts, @cluster.hosts)
   claim if are_idle(old @cluster.hosts) { are_idle(@cluster.hosts) }
-
   claim every id in ids { @cluster.hosts[id].phase is :off }
   claim if every id in ids { (old @cluster.hosts)[id].phase is :off } { @cluster == old @cluster }
 
@@ -340,7 +340,6 @@ fn Simulation.deliver(edit self, index: Size) {
   proved require index < @cluster.in_flight.size and not @holds_back(@cluster.in_flight[index])
   claim are_retired_alike(old @cluster.hosts, @cluster.hosts)
   claim if are_idle(old @cluster.hosts) { are_idle(@cluster.hosts) }
-
   claim are_used_alike(old @cluster.hosts, @cluster.hosts)
 
   (from, id) = (@cluster.in_flight[index].from, @cluster.in_flight[index].receiver())
@@ -356,7 +355,6 @@ fn Simulation.finish_work(edit self, id: HostId) {
   claim safety.differ_only_at(old @cluster.hosts, @cluster.hosts, id)
     and is_idle(@cluster.hosts[id])
   claim are_retired_alike(old @cluster.hosts, @cluster.hosts)
-
   claim are_used_alike(old @cluster.hosts, @cluster.hosts)
 
   was_open = @cluster.is_open()
