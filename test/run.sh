@@ -52,3 +52,7 @@ test "$(cksum < out)" = "3170385532 624841"
 } | "$PROGRAM" run > out
 seq 1 2000 > expected
 sed -n '/^> release/,$s/^  ann acknowledges "number \([0-9]*\)".*/\1/p' out | diff expected -
+
+# Each of those posts was answered by a wait that counts it.
+test "$(grep -c '^  ann waits for bo ' out)" = 2000
+grep -qF 'to store the first of 2,000 posts, or' out
