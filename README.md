@@ -30,7 +30,8 @@ This is part of what the first prints:
         The records show that ann and bo went down earlier.
 
 A script has one of these on each line, and a line that begins with `#` is a comment. After each,
-every message that isn't held arrives, in an order that `--seed` decides.
+every message that isn't held arrives, in an order that `--seed` decides. A line that changes
+nothing, such as `status`, `read` or one that's refused, doesn't change how the rest plays.
 
 | Line | What it does |
 |-|-|
@@ -46,6 +47,12 @@ every message that isn't held arrives, in an order that `--seed` decides.
 | `status` | Shows each host's state and record, and how many posts are lost. |
 
 A host's name is one word, which doesn't begin with `#` and has no control characters.
+
+A held link can keep a returning host from hearing that the board is open. If its wait then names no
+available host, it goes on to say where they are. A host with several posts waiting counts them:
+
+    ann waits for bo (off), which might hold newer posts. The board is open at cy, so the wait ends when the delayed messages arrive.
+    ann waits for bo (on, but delayed) to store the first of 2 posts, or to be reported down.
 
 At least one host has to remain, so a `retire` that would leave none is refused, and `--retire` has
 to be less than the number of hosts. If a retired host could have failed last, the board reopens
@@ -112,6 +119,8 @@ or were retired before:
   and all that's on other links, and changes no host.
 - A dropped message never arrives. But the posts in it still can: while its sender stays on, any
   news, such as a post or another host going off, may make it send them again. So may its return.
+- A script's line that leaves every host, link and message as it was uses up none of the seed's
+  numbers. That the later lines then print just what they would without it is only tested.
 - After an action, if no link is held and the messages weren't cut short, as a random run may do:
   - If the board is open, even at a single host, every host that's on is available, has the same
     posts as the others, and has no post still waiting. That a post stops waiting only when it's
@@ -137,8 +146,13 @@ status begins.
   retired, as soon as every remaining host is. That's compared with a model that knows who they
   were, in runs where no message is delayed.
 - Each loss is reported once, in the order acknowledged, and counted in the status.
-- Random runs that retire nobody print what they did before there was retiring, and scripts without
-  `drop` what they did before there was dropping. Twenty of each are pinned.
+- A seed plays as it always has, in random runs and in scripts whose lines all change something.
+  What happens in 400 rough runs is pinned, and so is all that twenty random runs and twenty scripts
+  print.
+- While the board is open, a returning host's wait mentions an available host.
+- Every post is answered at once, by a refusal, its acknowledgment or its host's wait, and that wait
+  counts the posts that are waiting.
+- An acknowledgment names every available host, and no retired one.
 - The drop itself makes its sender report afresh only if both hosts stay on until the release.
 - The way above to keep a post on its author's disk works, with any other actions between its steps
   and after them.
