@@ -2,6 +2,7 @@
 import shlex
 import server/scenarios { CommandResult, run_command, write_file }
 
+const evening: [u8] = embed "../examples/evening.txt"
 const survivor: [u8] = embed "../examples/survivor.txt"
 const combined: [u8] = embed "../examples/combined.txt"
 const latecomer: [u8] = embed "../examples/latecomer.txt"
@@ -899,4 +900,188 @@ test "an acknowledgment doesn't count a retired host whose notice is held" with 
         ann acknowledges "Hi", stored at ann and bo.
       """,
   )
+}
+
+test "a script in a file plays an evening from its first post to the restart" with scenarios {
+  with_tool(() => {
+    write_file("evening.txt", evening)
+    story = """
+      > post ann Welcome
+        ann acknowledges "Welcome", stored at ann and bo.
+      > off ann
+        ann goes off.
+        bo records who is running: bo.
+      > post bo Just me
+        bo acknowledges "Just me", stored at bo.
+      > off bo
+        bo goes off.
+        No host is available, so the board is closed.
+      > on ann
+        ann is back with 1 post. Its record lists ann and bo.
+        ann waits for bo (off), which might hold newer posts.
+      > on ann
+        ann is already on.
+        ann waits for bo (off), which might hold newer posts.
+      > read ann
+        Refused: ann isn't available yet.
+      > on bo
+        bo is back with 2 posts. Its record lists bo.
+        bo reopens the board with 2 posts.
+          Only bo could have failed last.
+          The records show that ann went down earlier.
+        ann copies 1 missing post from bo.
+        ann is available again, with 2 posts.
+        ann and bo record who is running: ann and bo.
+      > read ann
+        1. [ann] Welcome
+        2. [bo] Just me
+
+      """
+    expect run_command("run evening.txt") == CommandResult { stdout: story }
+  })
+}
+
+test "a restart names the host whose unacknowledged post it lacks" with scenarios {
+  expect_transcript(
+    "hosts ann bo cy",
+    """
+      > off bo
+        bo goes off.
+        ann and cy record who is running: ann and cy.
+      > hold cy bo
+      > on bo
+        bo is back with 0 posts. Its record lists ann, bo and cy.
+        ann and cy record who is running: ann, bo and cy.
+        bo waits for cy (on, but delayed), which might hold newer posts.
+      > hold ann bo
+      > hold ann cy
+      > post ann Only at ann
+        ann waits for bo (on, but delayed) and cy (on, but delayed) to store a post, or to be reported down.
+      > off ann cy
+        ann goes off, leaving 1 post unacknowledged.
+        cy goes off.
+        No host is available, so the board is closed.
+        bo waits for cy (off), which might hold newer posts.
+      > release cy bo
+        bo reopens the board with 0 posts.
+          Only ann, bo and cy could have failed last, and bo lacks only unacknowledged posts from ann.
+        bo records who is running: ann and bo.
+      > read bo
+        There are no posts.
+      """,
+  )
+}
+
+test "posts that cross on held links are shown in the order of their hosts" with scenarios {
+  expect_transcript(
+    "hosts ann bo",
+    """
+      > hold ann bo
+      > hold bo ann
+      > post bo Typed first
+        bo waits for ann (on, but delayed) to store a post, or to be reported down.
+      > post ann Typed second
+        ann waits for bo (on, but delayed) to store a post, or to be reported down.
+      > read bo
+        1. [bo] Typed first
+      > release ann bo
+      > release bo ann
+        ann acknowledges "Typed second", stored at ann and bo.
+        bo acknowledges "Typed first", stored at ann and bo.
+      > post ann A reply
+        ann acknowledges "A reply", stored at ann and bo.
+      > read bo
+        1. [ann] Typed second
+        2. [bo] Typed first
+        3. [ann] A reply
+      """,
+  )
+}
+
+test "a post waits for a host that's off or retired until the notice comes" with scenarios {
+  expect_transcript(
+    "hosts ann bo cy",
+    """
+      > hold bo ann
+      > post ann Hi
+        ann waits for bo (on, but delayed) to store a post, or to be reported down.
+      > hold cy ann
+      > hold cy bo
+      > off cy
+        cy goes off.
+        ann waits for bo (on, but delayed) to store a post, or to be reported down.
+      > release bo ann
+        ann acknowledges "Hi", stored at ann, bo and cy.
+      > post ann Again
+        ann waits for cy (off) to store a post, or to be reported down.
+      > retire cy
+        cy is retired.
+        ann waits for cy (retired, notice delayed) to store a post, or to be reported down.
+      > release cy ann
+        ann acknowledges "Again", stored at ann and bo.
+        ann and bo record who is running: ann and bo.
+      """,
+  )
+}
+
+test "a host stops asking everyone once it hears that the retired one was outlived" with scenarios {
+  expect_transcript(
+    "hosts ann bo cy dee",
+    """
+      > off ann
+        ann goes off.
+        bo, cy and dee record who is running: bo, cy and dee.
+      > off bo
+        bo goes off.
+        cy and dee record who is running: cy and dee.
+      > retire dee
+        dee goes off.
+        dee is retired.
+        cy records who is running: cy.
+      > hold cy ann
+      > on ann
+        ann is back with 0 posts. Its record lists ann, bo, cy and dee.
+        ann waits for bo (off) and cy (on, but delayed), which might hold newer posts. The records can't rule out dee, now retired.
+      > release cy ann
+        ann is available again, with 0 posts.
+        ann and cy record who is running: ann and cy.
+      """,
+  )
+}
+
+test "a post keeps its spaces and its #, but not its tab or the line's CR" with scenarios {
+  with_tool(() => {
+    shown = "Tea\u{fffd}time  # not a comment"
+    expect story_of("hosts ann\r\npost ann Tea\ttime  # not a comment\r\nread ann\r\n", 1) == """
+      > post ann {shown}
+        ann acknowledges "{shown}", stored at ann.
+      > read ann
+        1. [ann] {shown}
+
+      """
+  })
+}
+
+test "a random run of no steps retires nobody, and shows only the status" with scenarios {
+  with_tool(() => {
+    story = """
+      > status
+        The board is open, and has acknowledged 0 posts.
+        eve: available, 0 posts, record lists eve, finn and gus.
+        finn: available, 0 posts, record lists eve, finn and gus.
+        gus: available, 0 posts, record lists eve, finn and gus.
+
+      """
+    expect run_command("random eve finn gus --steps 0 --retire 2")
+      == CommandResult { stdout: story }
+  })
+}
+
+test "a script with an unknown command plays nothing, not even the lines before it" with scenarios {
+  with_tool(() => {
+    result =
+      run_command("run", input: "hosts ann bo\npost ann Hi\n\n# A slip follows.\nreboot bo\n")
+    expect result.exit_code == 2 and result.stdout == ""
+    expect result.stderr.starts_with("lastdown: line 5: \"reboot\" isn't one of: ")
+  })
 }
