@@ -47,7 +47,9 @@ pub type Cluster {
   }
 
   // Only a user switches a host or gives it a post.
-  claim every method except [switch_on, switch_off, post] { are_used_alike(old @hosts, @hosts) }
+  claim every method except [switch_on, switch_off, post] {
+    same_hosts_on_and_posts_taken(old @hosts, @hosts)
+  }
 
   // A retired host stays off, and nothing that it sent is still on its way.
   claim every host in @hosts { host.phase is :off or not host.is_retired }
@@ -99,8 +101,8 @@ pub spec fn are_retired_alike(before: [Host], after: [Host]) -> Bool {
     and every id in 0..before.size { after[id].is_retired == before[id].is_retired }
 }
 
-// Whether the same hosts are on, and each has taken as many posts.
-pub spec fn are_used_alike(before: [Host], after: [Host]) -> Bool {
+// Whether the same hosts are on, and each has taken as many posts from its own users.
+pub spec fn same_hosts_on_and_posts_taken(before: [Host], after: [Host]) -> Bool {
   after.size == before.size and every id in 0..before.size {
     (after[id].phase is :off) == (before[id].phase is :off)
       and safety.posts(after[id], id) == safety.posts(before[id], id)

@@ -2,7 +2,8 @@
 // decides.
 import random
 import ./cluster {
-  Cluster, Packet, are_retired_alike, are_used_alike, drops_just, has_available_host, is_at_rest,
+  Cluster, Packet, are_retired_alike, same_hosts_on_and_posts_taken, drops_just, has_available_host,
+  is_at_rest,
 }
 import ./host { Host }
 import ./narrator { Narrator }
@@ -93,7 +94,7 @@ pub fn Simulation.play(edit self, action: Action, max_deliveries: Size? = none) 
   is_inert = not changes and @cluster.in_flight.all(packet => @is_held(packet))
 
   match action {
-    :on(ids) => @switch_on_each(ids)
+    :on(ids) => @switch_on(ids)
     :off(ids) => @switch_off(ids)
     :retire(ids) => @retire(ids)
     :post(id, text) => if @admits_users(id) {
@@ -111,14 +112,14 @@ pub fn Simulation.play(edit self, action: Action, max_deliveries: Size? = none) 
   // `would_change` is right, and no packet can undo what a user has done to a host.
   prove if not changes { is_unchanged(old self, self) }
   prove if changes and action is :on(_) | :off(_) | :post(_, _) {
-    not are_used_alike(old @cluster.hosts, @cluster.hosts)
+    not same_hosts_on_and_posts_taken(old @cluster.hosts, @cluster.hosts)
   }
 
   spec acted = @cluster.hosts
   var delivered = 0
   while not is_inert and delivered != max_deliveries and @pick_packet() is some(index) {
     invariant are_idle(@cluster.hosts)
-    invariant are_used_alike(acted, @cluster.hosts)
+    invariant same_hosts_on_and_posts_taken(acted, @cluster.hosts)
     invariant if is_inert { is_unchanged(old self, self) and identical(@rng, old @rng) }
     invariant if action is :drop(link) and was_quiet {
       has_dropped(link, @held, old @cluster, @cluster)
@@ -166,48 +167,48 @@ spec fn is_unchanged(before: Simulation, after: Simulation) -> Bool {
     and after.held == before.held
 }
 
-fn Simulation.switch_on_each(edit self, ids: [HostId]) {
-  claim are_retired_alike(old @cluster.hosts, @cluster.hosts)
-  claim if are_idle(old @cluster.hosts) { are_idle(@cluster.hosts) }
-  claim if any id in ids { can_start(old @cluster.hosts, id) } {
-    not are_used_alike(old @cluster.hosts, @cluster.hosts)
-  } else {
-    @cluster == old @cluster
-  }
-
-  for at, id in ids {
-    invariant if any each in ids[..at] { can_start(old @cluster.hosts, each) } {
-      any other, host in old @cluster.hosts {
-        host.phase is :off and @cluster.hosts[other].phase is not :off
-      }
-    } else {
-      @cluster == old @cluster
-    }
-
-    @switch_on(id)
-  }
-}
-
 spec fn can_start(hosts: [Host], id: HostId) -> Bool {
   id < hosts.size and hosts[id].phase is :off and not hosts[id].is_retired
 }
 
-fn Simulation.switch_on(edit self, id: HostId) {
-  claim safety.differ_only_at(old @cluster.hosts, @cluster.hosts, id)
-  claim if can_start(old @cluster.hosts, id) {
-    @cluster.hosts[id].phase is not :off
+fn Simulation.switch_on(edit self, ids: [HostId]) {
+  claim are_retired_alike(old @cluster.hosts, @cluster.hosts)
+  claim if are_idle(old @cluster.hosts) { are_idle(@cluster.hosts) }
+  claim if any id in ids { can_start(old @cluster.hosts, id) } {
+    not same_hosts_on_and_posts_taken(old @cluster.hosts, @cluster.hosts)
   } else {
     @cluster == old @cluster
   }
 
-  claim are_retired_alike(old @cluster.hosts, @cluster.hosts)
-  claim if are_idle(old @cluster.hosts) { are_idle(@cluster.hosts) }
+  claim every id in ids {
+    if can_start(old @cluster.hosts, id) { @cluster.hosts[id].phase is not :off }
+  }
 
-  if @cluster.hosts[id].phase is not :off { return @narrator.already(id, "on") }
-  if @cluster.hosts[id].is_retired { return @narrator.refused(@cluster.hosts[id]) }
-  @cluster.switch_on(id)
-  @narrator.came_back(@cluster.hosts[id])
-  @finish_work(id)
+  claim every id, host in @cluster.hosts { ids.has(id) or host == (old @cluster.hosts)[id] }
+
+  for at, id in ids {
+    invariant are_retired_alike(old @cluster.hosts, @cluster.hosts)
+    invariant if are_idle(old @cluster.hosts) { are_idle(@cluster.hosts) }
+    invariant @cluster == old @cluster
+      or any each in ids[..at] { can_start(old @cluster.hosts, each) }
+    invariant every each in ids[..at] {
+      if can_start(old @cluster.hosts, each) { @cluster.hosts[each].phase is not :off }
+    }
+
+    invariant every other, host in @cluster.hosts {
+      ids[..at].has(other) or host == (old @cluster.hosts)[other]
+    }
+
+    if @cluster.hosts[id].phase is not :off {
+      @narrator.already(id, "on")
+    } else if @cluster.hosts[id].is_retired {
+      @narrator.refused(@cluster.hosts[id])
+    } else {
+      @cluster.switch_on(id)
+      @narrator.came_back(@cluster.hosts[id])
+      @finish_work(id)
+    }
+  }
 }
 
 // They all go off before any of them hears of another's crash.
@@ -340,7 +341,7 @@ fn Simulation.deliver(edit self, index: Size) {
   proved require index < @cluster.in_flight.size and not @holds_back(@cluster.in_flight[index])
   claim are_retired_alike(old @cluster.hosts, @cluster.hosts)
   claim if are_idle(old @cluster.hosts) { are_idle(@cluster.hosts) }
-  claim are_used_alike(old @cluster.hosts, @cluster.hosts)
+  claim same_hosts_on_and_posts_taken(old @cluster.hosts, @cluster.hosts)
 
   (from, id) = (@cluster.in_flight[index].from, @cluster.in_flight[index].receiver())
   had = @cluster.hosts[id].record.post_count()
@@ -355,7 +356,7 @@ fn Simulation.finish_work(edit self, id: HostId) {
   claim safety.differ_only_at(old @cluster.hosts, @cluster.hosts, id)
     and is_idle(@cluster.hosts[id])
   claim are_retired_alike(old @cluster.hosts, @cluster.hosts)
-  claim are_used_alike(old @cluster.hosts, @cluster.hosts)
+  claim same_hosts_on_and_posts_taken(old @cluster.hosts, @cluster.hosts)
 
   was_open = @cluster.is_open()
   while @cluster.work(id) is some(duty) {
