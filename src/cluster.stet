@@ -359,10 +359,12 @@ pub spec fn drops_just(from: HostId, to: HostId, before: [Packet], after: [Packe
   }
 }
 
-// Drops every report on a link. The notices stay, as they come from the network.
-pub fn Cluster.drop_reports(edit self, from: HostId, to: HostId) {
+// Drops every report on a link, and returns whether there were any. The notices stay, as they come
+// from the network.
+pub fn Cluster.drop_reports(edit self, from: HostId, to: HostId) -> ignorable Bool {
   claim @hosts == old @hosts and drops_just(from, to, old @in_flight, @in_flight)
-  claim @in_flight == old @in_flight or any packet in old @in_flight {
+  claim result == (@in_flight != old @in_flight)
+  claim result == any packet in old @in_flight {
     packet.from == from and packet.to == to and packet.body is :report(_)
   }
 
@@ -374,14 +376,18 @@ pub fn Cluster.drop_reports(edit self, from: HostId, to: HostId) {
       and report.run == run
   )
 
+  count_before = @in_flight.size
   @in_flight.retain(
     packet => packet.from != from or packet.to != to or packet.body is not :report(_)
   )
+  if @in_flight.size == count_before { return false }
 
   // Hosts greet each other after a restart, but two that stay on might otherwise wait for ever.
   if drops_present_run and @connection(from, to) is some(connection) {
     @in_flight.push_unique(Packet { from, to, body: :drop_notice(connection) })
   }
+
+  true
 }
 
 // Has a host do its next duty, if it has one, and returns what that was.

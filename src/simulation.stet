@@ -64,101 +64,106 @@ pub fn Simulation.play(edit self, action: Action, max_deliveries: Size? = none) 
 
   // Unless the deliveries are cut short, only held packets are left. With no link held, the claims
   // about a cluster at rest apply, so no host is left waiting for one that's on.
-  claim if max_deliveries is none {
-    every packet in @cluster.in_flight { @holds_back(packet) }
+  claim if max_deliveries is none { @is_quiet() }
+  claim if max_deliveries is none and @held.is_empty() { is_at_rest(@cluster) } by {
+    prove if @cluster.in_flight.size > 0 { not @holds_back(@cluster.in_flight[0]) }
   }
-
-  claim if max_deliveries is none and @held.is_empty() { is_at_rest(@cluster) }
 
   // A link is held from the action that holds it until the one that releases it, and only then.
-  claim every link: Link {
-    @held.has(link)
-      == (action == :hold(link) or ((old @held).has(link) and action != :release(link)))
-  }
+  claim holds_as_told(action, old @held, @held)
 
   // Only `retire` retires a host, so a run without it never loses a post.
-  spec named = if action is :retire(ids) { ids[..] } else { [] }
-  claim retires_just(named, old @cluster.hosts, @cluster.hosts)
+  claim retires_just(named_to_retire(action), old @cluster.hosts, @cluster.hosts)
 
   // In a script, only held packets are left from the last action. A `drop` then takes just the
   // reports on its link, if that's held, and changes no host.
-  spec was_quiet = every packet in old @cluster.in_flight { (old self).holds_back(packet) }
+  spec was_quiet = (old self).is_quiet()
   claim if action is :drop(link) and was_quiet { has_dropped(link, @held, old @cluster, @cluster) }
 
   // If a script's line leaves every host, link and message as it was, it uses up none of the seed's
   // numbers, so later packets arrive as they would have without it.
   claim if was_quiet and is_unchanged(old self, self) { identical(@rng, old @rng) }
 
-  // Looking for a packet draws a number even if all are held, so an inert action doesn't look.
-  changes = @would_change(action)
-  is_inert = not changes and @cluster.in_flight.all(packet => @is_held(packet))
+  has_changed = @take_action(action)
+
+  // Looking for a packet draws a number even if all are held. So an action that changed nothing
+  // looks only if an earlier one was cut short.
+  if has_changed or not @cluster.in_flight.all(packet => @is_held(packet)) {
+    @deliver_packets(max_deliveries)
+  }
+
+  @narrate(action)
+}
+
+// Returns whether the action changed a host, a link or a message. So do the methods that it calls.
+fn Simulation.take_action(edit self, action: Action) -> Bool {
+  claim if are_idle(old @cluster.hosts) { are_idle(@cluster.hosts) }
+  claim holds_as_told(action, old @held, @held)
+  claim retires_just(named_to_retire(action), old @cluster.hosts, @cluster.hosts)
+  claim if action is :drop(link) { has_dropped(link, @held, old @cluster, @cluster) }
+  claim result == not is_unchanged(old self, self)
+
+  // No packet can undo what a user has done to a host or a link.
+  claim if result and action is not :drop(_) {
+    not same_hosts_on_and_posts_taken(old @cluster.hosts, @cluster.hosts)
+      or not are_retired_alike(old @cluster.hosts, @cluster.hosts)
+      or @held != old @held
+  }
 
   match action {
     :on(ids) => @switch_on(ids)
     :off(ids) => @switch_off(ids)
     :retire(ids) => @retire(ids)
-    :post(id, text) => if @admits_users(id) {
-      @cluster.post(id, text)
-      @narrator.took_post(id)
-      @finish_work(id)
-    }
-    :read(id) => if @admits_users(id) { @narrator.show_board(@cluster.hosts[id]) }
+    :post(id, text) => @post(id, text)
     :hold(link) => @held.add(link)
     :release(link) => @held.swap_remove(link)
     :drop(link) => @drop(link)
-    :status => {}  // It's shown once the packets have arrived.
-  }
-
-  // `would_change` is right, and no packet can undo what a user has done to a host.
-  prove if not changes { is_unchanged(old self, self) }
-  prove if changes and action is :on(_) | :off(_) | :post(_, _) {
-    not same_hosts_on_and_posts_taken(old @cluster.hosts, @cluster.hosts)
-  }
-
-  spec acted = @cluster.hosts
-  var delivered = 0
-  while not is_inert and delivered != max_deliveries and @pick_packet() is some(index) {
-    invariant are_idle(@cluster.hosts)
-    invariant same_hosts_on_and_posts_taken(acted, @cluster.hosts)
-    invariant if is_inert { is_unchanged(old self, self) and identical(@rng, old @rng) }
-    invariant if action is :drop(link) and was_quiet {
-      has_dropped(link, @held, old @cluster, @cluster)
-        and every packet in @cluster.in_flight { @holds_back(packet) }
+    :read(id) => {
+      if @admits_users(id) { @narrator.show_board(@cluster.hosts[id]) }
+      false
     }
+    :status => false  // It's shown once the packets have arrived.
+  }
+}
+
+fn Simulation.deliver_packets(edit self, max_deliveries: Size?) {
+  claim if are_idle(old @cluster.hosts) { are_idle(@cluster.hosts) }
+  claim are_retired_alike(old @cluster.hosts, @cluster.hosts)
+  claim same_hosts_on_and_posts_taken(old @cluster.hosts, @cluster.hosts)
+  claim if max_deliveries is none { @is_quiet() }
+  claim if (old self).is_quiet() { @cluster == old @cluster }
+
+  var delivered = 0
+  while delivered != max_deliveries and @pick_packet() is some(index) {
+    invariant if are_idle(old @cluster.hosts) { are_idle(@cluster.hosts) }
+    invariant same_hosts_on_and_posts_taken(old @cluster.hosts, @cluster.hosts)
+    invariant if (old self).is_quiet() { @cluster == old @cluster }
 
     @deliver(index)
     delivered += 1
   }
+}
 
-  prove if max_deliveries is none and @held.is_empty() and @cluster.in_flight.size > 0 {
-    not @holds_back(@cluster.in_flight[0])
-  }
-
+// Adds how things stand to what has been said along the way, and returns it all.
+fn Simulation.narrate(edit self, action: Action) -> Text {
   if action is :status { @narrator.show_status(@cluster) }
   @narrator.explain(@cluster, repeats_waits: action is :on(_) | :off(_) | :retire(_) | :status)
   @narrator.take_story()
 }
 
-// Whether taking the action would change a host, a link or a message.
-fn Simulation.would_change(self, action: Action) -> Bool {
-  hosts = @cluster.hosts
-  match action {
-    :on(ids) => ids.any(id => hosts[id].phase is :off and not hosts[id].is_retired)
-    :off(ids) => ids.any(id => hosts[id].phase is not :off)
-    :retire(ids) => ids.any(id => not hosts[id].is_retired) and not @would_retire_all(ids)
-    :post(id, _) => hosts[id].phase is :available
-    :hold(link) => not @held.has(link)
-    :release(link) => @held.has(link)
-    :drop(link) => @held.has(link)
-      and @cluster.in_flight.any(
-        packet => packet.from == link.from and packet.to == link.to and packet.body is :report(_)
-      )
-    :read(_) | :status => false
+// Whether only held packets are on their way.
+spec fn Simulation.is_quiet(self) -> Bool {
+  every packet in @cluster.in_flight { @holds_back(packet) }
+}
+
+spec fn holds_as_told(action: Action, before: Set<Link>, after: Set<Link>) -> Bool {
+  every link: Link {
+    after.has(link) == (action == :hold(link) or (before.has(link) and action != :release(link)))
   }
 }
 
-fn Simulation.would_retire_all(self, ids: [HostId]) -> Bool {
-  @cluster.hosts.all(host => host.is_retired or ids.has(host.id))
+spec fn named_to_retire(action: Action) -> [HostId] {
+  if action is :retire(ids) { ids[..] } else { [] }
 }
 
 spec fn is_unchanged(before: Simulation, after: Simulation) -> Bool {
@@ -171,10 +176,11 @@ spec fn can_start(hosts: [Host], id: HostId) -> Bool {
   id < hosts.size and hosts[id].phase is :off and not hosts[id].is_retired
 }
 
-fn Simulation.switch_on(edit self, ids: [HostId]) {
+fn Simulation.switch_on(edit self, ids: [HostId]) -> Bool {
   claim are_retired_alike(old @cluster.hosts, @cluster.hosts)
   claim if are_idle(old @cluster.hosts) { are_idle(@cluster.hosts) }
-  claim if any id in ids { can_start(old @cluster.hosts, id) } {
+  claim result == any id in ids { can_start(old @cluster.hosts, id) }
+  claim if result {
     not same_hosts_on_and_posts_taken(old @cluster.hosts, @cluster.hosts)
   } else {
     @cluster == old @cluster
@@ -186,11 +192,12 @@ fn Simulation.switch_on(edit self, ids: [HostId]) {
 
   claim every id, host in @cluster.hosts { ids.has(id) or host == (old @cluster.hosts)[id] }
 
+  var has_changed = false
   for at, id in ids {
     invariant are_retired_alike(old @cluster.hosts, @cluster.hosts)
     invariant if are_idle(old @cluster.hosts) { are_idle(@cluster.hosts) }
-    invariant @cluster == old @cluster
-      or any each in ids[..at] { can_start(old @cluster.hosts, each) }
+    invariant has_changed or @cluster == old @cluster
+    invariant has_changed == any each in ids[..at] { can_start(old @cluster.hosts, each) }
     invariant every each in ids[..at] {
       if can_start(old @cluster.hosts, each) { @cluster.hosts[each].phase is not :off }
     }
@@ -207,19 +214,29 @@ fn Simulation.switch_on(edit self, ids: [HostId]) {
       @cluster.switch_on(id)
       @narrator.came_back(@cluster.hosts[id])
       @finish_work(id)
+      has_changed = true
     }
   }
+
+  has_changed
 }
 
 // They all go off before any of them hears of another's crash.
-fn Simulation.switch_off(edit self, ids: [HostId]) {
+fn Simulation.switch_off(edit self, ids: [HostId]) -> ignorable Bool {
   claim are_retired_alike(old @cluster.hosts, @cluster.hosts)
   claim if are_idle(old @cluster.hosts) { are_idle(@cluster.hosts) }
   claim every id in ids { @cluster.hosts[id].phase is :off }
-  claim if every id in ids { (old @cluster.hosts)[id].phase is :off } { @cluster == old @cluster }
+  claim result == any id in ids { (old @cluster.hosts)[id].phase is not :off }
+  claim result or @cluster == old @cluster
 
   was_open = @cluster.is_open()
-  for id in ids {
+  var has_changed = false
+  for at, id in ids {
+    invariant has_changed or @cluster == old @cluster
+    invariant has_changed == any each in ids[..at] {
+      each < (old @cluster.hosts).size and (old @cluster.hosts)[each].phase is not :off
+    }
+
     invariant if are_idle(old @cluster.hosts) { are_idle(@cluster.hosts) }
 
     if @cluster.hosts[id].phase is :off {
@@ -227,10 +244,12 @@ fn Simulation.switch_off(edit self, ids: [HostId]) {
     } else {
       @narrator.went_off(@cluster.hosts[id])
       @cluster.switch_off(id)
+      has_changed = true
     }
   }
 
   if was_open and not @cluster.is_open() { @narrator.closed() }
+  has_changed
 }
 
 // Whether just the named hosts were retired, or none if that would have left no host.
@@ -241,14 +260,19 @@ spec fn retires_just(ids: [HostId], before: [Host], after: [Host]) -> Bool {
   }
 }
 
-fn Simulation.retire(edit self, ids: [HostId]) {
+fn Simulation.retire(edit self, ids: [HostId]) -> Bool {
   claim if are_idle(old @cluster.hosts) { are_idle(@cluster.hosts) }
   claim retires_just(ids, old @cluster.hosts, @cluster.hosts)
-  claim if are_retired_alike(old @cluster.hosts, @cluster.hosts) { @cluster == old @cluster }
+  claim result == not are_retired_alike(old @cluster.hosts, @cluster.hosts)
+  claim result or @cluster == old @cluster
 
-  if @would_retire_all(ids) { return @narrator.refused_to_retire_all() }
+  if @cluster.hosts.all(host => host.is_retired or ids.has(host.id)) {
+    @narrator.refused_to_retire_all()
+    return false
+  }
 
   @switch_off(Set.of(ids).keys().filter(id => @cluster.hosts[id].phase is not :off))
+  var has_changed = false
   for at, id in ids {
     invariant if are_idle(old @cluster.hosts) { are_idle(@cluster.hosts) }
     invariant @narrator.told_open == has_available_host(@cluster.hosts)
@@ -259,6 +283,7 @@ fn Simulation.retire(edit self, ids: [HostId]) {
       @cluster == old @cluster
     }
 
+    invariant has_changed == not are_retired_alike(old @cluster.hosts, @cluster.hosts)
     invariant progress.notices_flow(@cluster.hosts, @cluster.in_flight)
     invariant progress.reports_flow(@cluster.hosts, @cluster.in_flight)
     invariant @cluster.hosts.size == old @cluster.hosts.size
@@ -271,10 +296,28 @@ fn Simulation.retire(edit self, ids: [HostId]) {
     } else {
       @cluster.retire(id)
       @narrator.retired(id)
+      has_changed = true
     }
   }
 
   @narrator.tell_losses(@cluster.lost)
+  has_changed
+}
+
+fn Simulation.post(edit self, id: HostId, text: Str) -> Bool {
+  claim are_retired_alike(old @cluster.hosts, @cluster.hosts)
+  claim if are_idle(old @cluster.hosts) { are_idle(@cluster.hosts) }
+  claim if result {
+    not same_hosts_on_and_posts_taken(old @cluster.hosts, @cluster.hosts)
+  } else {
+    @cluster == old @cluster
+  }
+
+  if not @admits_users(id) { return false }
+  @cluster.post(id, text)
+  @narrator.took_post(id)
+  @finish_work(id)
+  true
 }
 
 spec fn has_dropped(link: Link, held: Set<Link>, before: Cluster, after: Cluster) -> Bool {
@@ -286,15 +329,20 @@ spec fn has_dropped(link: Link, held: Set<Link>, before: Cluster, after: Cluster
     }
 }
 
-fn Simulation.drop(edit self, link: Link) {
+fn Simulation.drop(edit self, link: Link) -> Bool {
+  claim result == (@cluster.in_flight != old @cluster.in_flight)
   claim has_dropped(link, @held, old @cluster, @cluster)
   claim @cluster.in_flight == old @cluster.in_flight or any packet in old @cluster.in_flight {
     packet.from == link.from and packet.to == link.to and packet.body is :report(_)
   }
 
-  if not @held.has(link) { return @narrator.refused_to_drop(link.from, link.to) }
-  @cluster.drop_reports(link.from, link.to)
+  if not @held.has(link) {
+    @narrator.refused_to_drop(link.from, link.to)
+    return false
+  }
+
   @narrator.dropped(link.from, link.to)
+  @cluster.drop_reports(link.from, link.to)
 }
 
 fn Simulation.admits_users(edit self, id: HostId) -> Bool {
@@ -316,7 +364,7 @@ fn Simulation.pick_packet(edit self) -> Size? {
   claim if result is some(index) {
     index < @cluster.in_flight.size and not @holds_back(@cluster.in_flight[index])
   } else {
-    every packet in @cluster.in_flight { @holds_back(packet) }
+    @is_quiet()
   }
 
   count = @cluster.in_flight.size
