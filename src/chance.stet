@@ -1,8 +1,9 @@
 // Makes up the actions of a random run, in which hosts are often off and messages are often late.
 import random
 import ./host { Phase }
+import ./packet { Link }
 import ./record { HostId }
-import ./simulation { Action, Link, Simulation }
+import ./simulation { Action, Simulation }
 
 // The steps, counted from 1, at which a host is retired. There's one in each equal part of the run.
 pub fn choose_retirement_steps(edit rng: random.Rng, steps: Size, max_count: Size) -> List<Int> {

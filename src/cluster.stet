@@ -2,25 +2,12 @@
 // which comes next, so a packet can be delayed for any time and a host can go off at any moment.
 import ./copies
 import ./host { Duty, Host, Receipt, Report }
+import ./packet { Connection, Link, Packet }
 import ./progress { gets_notice, gets_retirement_notice, notices_flow, reports_flow }
 import ./record { HostId, Run }
 import ./rest
 import ./retirement
 import ./safety { Fact, History, Survivor }
-
-// A notice comes from the network, and says that a run of the packet's `from` has ended, or that
-// the host is gone for good. A drop notice takes the place of reports that were dropped between two
-// running hosts, and tells their sender once the link lets it through.
-pub type Body = report(Report) | crash_notice(Run) | retirement_notice | drop_notice(Connection)
-
-// The runs at the two ends of a link. It lasts until either host goes off.
-pub data Connection { from_run: Run, to_run: Run }
-
-pub data Packet { from: HostId, to: HostId, body: Body }
-
-pub fn Packet.receiver(self) -> HostId {
-  if @body is :drop_notice(_) { @from } else { @to }
-}
 
 pub type Cluster {
   pub readonly hosts: List<Host>,
@@ -54,7 +41,8 @@ pub type Cluster {
   // A retired host stays off, and nothing that it sent is still on its way.
   claim every host in @hosts { host.phase is :off or not host.is_retired }
   claim every packet in @in_flight {
-    packet.from < @hosts.size and not (packet.body is :report(_) and @hosts[packet.from].is_retired)
+    packet.link.from < @hosts.size
+      and not (packet.body is :report(_) and @hosts[packet.link.from].is_retired)
   }
 
   // A report that has been dropped doesn't come back. The only way onto a link is to be sent by a
@@ -113,22 +101,23 @@ spec fn is_genuine(packet: Packet, hosts: [Host], sent: [Report]) -> Bool {
   match packet.body {
     :report(report) => {
       sent.has(report)
-        and report.from == packet.from
-        and packet.from < hosts.size
-        and report.run <= hosts[packet.from].run
+        and report.from == packet.link.from
+        and packet.link.from < hosts.size
+        and report.run <= hosts[packet.link.from].run
     }
-    :crash_notice(run) => packet.from < hosts.size and run <= safety.ended(hosts[packet.from])
-    :retirement_notice => packet.from < hosts.size and hosts[packet.from].is_retired
+    :crash_notice(run) =>
+      packet.link.from < hosts.size and run <= safety.ended(hosts[packet.link.from])
+    :retirement_notice => packet.link.from < hosts.size and hosts[packet.link.from].is_retired
     :drop_notice(_) => true
   }
 }
 
 spec fn is_new(packet: Packet, hosts: [Host]) -> Bool {
   if packet.body is :report(report) {
-    packet.from < hosts.size
-      and hosts[packet.from].phase is not :off
-      and report.run == hosts[packet.from].run
-      and safety.is_snapshot(report, hosts[packet.from])
+    packet.link.from < hosts.size
+      and hosts[packet.link.from].phase is not :off
+      and report.run == hosts[packet.link.from].run
+      and safety.is_snapshot(report, hosts[packet.link.from])
   }
 }
 
@@ -178,7 +167,7 @@ pub fn Cluster.switch_off(edit self, id: HostId) {
     invariant @hosts == hosts and (old @in_flight).is_prefix_of(@in_flight)
     invariant every to in 0..other { gets_notice(@hosts[id], @hosts[to], @in_flight) }
 
-    @send_crash_notice(id, other)
+    @send_crash_notice(Link { from: id, to: other })
   }
 }
 
@@ -196,8 +185,9 @@ pub fn Cluster.switch_on(edit self, id: HostId) {
       gets_retirement_notice(@hosts[from], @hosts[id], @in_flight)
     }
 
-    @send_crash_notice(other, id)
-    @send_retirement_notice(other, id)
+    link = Link { from: other, to: id }
+    @send_crash_notice(link)
+    @send_retirement_notice(link)
   }
 }
 
@@ -209,7 +199,7 @@ pub fn Cluster.retire(edit self, id: HostId) {
 
   @hosts[id].retire()
   proof safety.one_host_changes(old @hosts, @hosts, @history, id)
-  @in_flight.retain(packet => packet.from != id or packet.body is not :report(_))
+  @in_flight.retain(packet => packet.link.from != id or packet.body is not :report(_))
   @lost = @receipts.filter(receipt => not survives(receipt, @hosts))
   spec hosts = @hosts
   spec packets = @in_flight
@@ -217,7 +207,7 @@ pub fn Cluster.retire(edit self, id: HostId) {
     invariant @hosts == hosts and packets.is_prefix_of(@in_flight)
     invariant every to in 0..other { gets_retirement_notice(@hosts[id], @hosts[to], @in_flight) }
 
-    @send_retirement_notice(id, other)
+    @send_retirement_notice(Link { from: id, to: other })
   }
 }
 
@@ -231,16 +221,16 @@ fn survives(receipt: Receipt, hosts: [Host]) -> Bool {
   )
 }
 
-fn Cluster.send_crash_notice(edit self, from: HostId, to: HostId) {
-  run = latest_ended_run(@hosts[from])
-  if run > 0 and from != to and @hosts[to].phase is not :off {
-    @in_flight.push(Packet { from, to, body: :crash_notice(run) })
+fn Cluster.send_crash_notice(edit self, link: Link) {
+  run = latest_ended_run(@hosts[link.from])
+  if run > 0 and link.from != link.to and @hosts[link.to].phase is not :off {
+    @in_flight.push(Packet { link, body: :crash_notice(run) })
   }
 }
 
-fn Cluster.send_retirement_notice(edit self, from: HostId, to: HostId) {
-  if @hosts[from].is_retired and @hosts[to].phase is not :off {
-    @in_flight.push(Packet { from, to, body: :retirement_notice })
+fn Cluster.send_retirement_notice(edit self, link: Link) {
+  if @hosts[link.from].is_retired and @hosts[link.to].phase is not :off {
+    @in_flight.push(Packet { link, body: :retirement_notice })
   }
 }
 
@@ -257,31 +247,30 @@ pub fn Cluster.post(edit self, id: HostId, text: Str) {
 pub fn Cluster.deliver(edit self, index: Size) {
   packet = @in_flight.swap_remove(index)
   if @hosts[packet.receiver()].phase is :off { return }
+  Link { from, to } = packet.link
   match packet.body {
     :report(report) => {
-      @deliver_report(packet.to, report)
-      proof progress.report_arrives(old @hosts, @hosts, @history, old @in_flight, packet.to, report)
+      @deliver_report(to, report)
+      proof progress.report_arrives(old @hosts, @hosts, @history, old @in_flight, to, report)
       proof progress.report_is_spent(
         @hosts,
         old @in_flight,
         @in_flight,
         packet,
-        (old @hosts)[packet.to],
+        (old @hosts)[to],
         report,
       )
     }
     :crash_notice(run) => {
-      @hosts[packet.to].receive_crash_notice(packet.from, run)
-      proof safety.one_host_changes(old @hosts, @hosts, @history, packet.to)
-      proof progress.notice_arrives(old @hosts, @hosts, old @in_flight, @in_flight, packet.to)
+      @hosts[to].receive_crash_notice(from, run)
+      proof safety.one_host_changes(old @hosts, @hosts, @history, to)
+      proof progress.notice_arrives(old @hosts, @hosts, old @in_flight, @in_flight, to)
     }
-    :retirement_notice => @deliver_retirement_notice(packet.to, packet.from)
+    :retirement_notice => @deliver_retirement_notice(to, from)
     :drop_notice(connection) => {
-      if @connection(packet.from, packet.to) == connection {
-        @hosts[packet.from].receive_drop_notice(packet.to)
-      }
+      if @connection(packet.link) == connection { @hosts[from].receive_drop_notice(to) }
 
-      proof safety.one_host_changes(old @hosts, @hosts, @history, packet.from)
+      proof safety.one_host_changes(old @hosts, @hosts, @history, from)
       proof progress.drop_notice_arrives(old @hosts, @hosts, old @in_flight, @in_flight, packet)
     }
   }
@@ -340,16 +329,16 @@ pub fn Cluster.discard(edit self, index: Size) {
   _ = @in_flight.swap_remove(index)
 }
 
-fn Cluster.connection(self, from: HostId, to: HostId) -> Connection? {
-  if @hosts[from].phase is :off or @hosts[to].phase is :off { return none }
-  Connection { from_run: @hosts[from].run, to_run: @hosts[to].run }
+fn Cluster.connection(self, link: Link) -> Connection? {
+  if @hosts[link.from].phase is :off or @hosts[link.to].phase is :off { return none }
+  Connection { from_run: @hosts[link.from].run, to_run: @hosts[link.to].run }
 }
 
 // Whether the link has lost all its reports and none of its notices, and the other links have just
 // the packets that they had.
-pub spec fn drops_just(from: HostId, to: HostId, before: [Packet], after: [Packet]) -> Bool {
+pub spec fn drops_just(link: Link, before: [Packet], after: [Packet]) -> Bool {
   every packet: Packet {
-    if packet.from != from or packet.to != to {
+    if packet.link != link {
       after.has(packet) == before.has(packet)
     } else if packet.body is :report(_) {
       not after.has(packet)
@@ -359,32 +348,24 @@ pub spec fn drops_just(from: HostId, to: HostId, before: [Packet], after: [Packe
   }
 }
 
+pub spec fn carries_reports(link: Link, packets: [Packet]) -> Bool {
+  any packet in packets { packet.link == link and packet.body is :report(_) }
+}
+
 // Drops every report on a link, and returns whether there were any. The notices stay, as they come
 // from the network.
-pub fn Cluster.drop_reports(edit self, from: HostId, to: HostId) -> ignorable Bool {
-  claim @hosts == old @hosts and drops_just(from, to, old @in_flight, @in_flight)
+pub fn Cluster.drop_reports(edit self, link: Link) -> ignorable Bool {
+  claim @hosts == old @hosts and drops_just(link, old @in_flight, @in_flight)
   claim result == (@in_flight != old @in_flight)
-  claim result == any packet in old @in_flight {
-    packet.from == from and packet.to == to and packet.body is :report(_)
-  }
+  claim result == carries_reports(link, old @in_flight)
 
-  run = @hosts[from].run
-  drops_present_run = @in_flight.any(
-    packet => packet.from == from
-      and packet.to == to
-      and packet.body is :report(report)
-      and report.run == run
-  )
-
-  count_before = @in_flight.size
-  @in_flight.retain(
-    packet => packet.from != from or packet.to != to or packet.body is not :report(_)
-  )
-  if @in_flight.size == count_before { return false }
+  dropped_runs = @in_flight.filter_map(packet => packet.reporting_run(link))
+  if dropped_runs.is_empty() { return false }
+  @in_flight.retain(packet => packet.reporting_run(link) is none)
 
   // Hosts greet each other after a restart, but two that stay on might otherwise wait for ever.
-  if drops_present_run and @connection(from, to) is some(connection) {
-    @in_flight.push_unique(Packet { from, to, body: :drop_notice(connection) })
+  if @connection(link) is some(connection) and dropped_runs.has(connection.from_run) {
+    @in_flight.push_unique(Packet { link, body: :drop_notice(connection) })
   }
 
   true
@@ -424,7 +405,7 @@ pub fn Cluster.work(edit self, id: HostId) -> Duty? {
     :become_available => @make_available(id)
     :mourn(other) => @mourn(id, other)
     :acknowledge => @acknowledge(id)
-    :report_to(other) => @send_report(id, other)
+    :report_to(other) => @send_report(Link { from: id, to: other })
   }
 
   duty
@@ -507,25 +488,26 @@ fn Cluster.acknowledge(edit self, id: HostId) {
   proof safety.one_host_changes(old @hosts, @hosts, @history, id)
 }
 
-fn Cluster.send_report(edit self, from: HostId, to: HostId) {
-  proved require from < @hosts.size and @hosts[from].phase is not :off
+fn Cluster.send_report(edit self, link: Link) {
+  proved require link.from < @hosts.size and @hosts[link.from].phase is not :off
   claim if reports_flow(old @hosts, old @in_flight) {
     @in_flight.last() is some(packet) and progress.is_latest(packet, @hosts)
   }
 
+  Link { from, to } = link
   report = @hosts[from].report_to(to)
   prove if reports_flow(old @hosts, old @in_flight) {
     progress.is_modest((old @hosts)[from], (old @hosts)[to])
   }
 
   prove if reports_flow(old @hosts, old @in_flight) {
-    progress.is_latest(Packet { from, to, body: :report(report) }, @hosts)
+    progress.is_latest(Packet { link, body: :report(report) }, @hosts)
   }
 
   proof safety.one_host_changes(old @hosts, @hosts, @history, from)
   proof safety.report_is_sent(@hosts, @history, report)
   @history = proof_only(History { ..@history, sent: @history.sent + [report] })
-  packet = Packet { from, to, body: :report(report) }
+  packet = Packet { link, body: :report(report) }
   proof progress.report_is_sent(old @hosts, @hosts, @in_flight, packet)
   @in_flight.push(packet)
 }

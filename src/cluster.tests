@@ -54,7 +54,7 @@ fn Cluster.take_random_step(edit self, edit rng: random.Rng, calm: Int) {
 }
 
 fn Cluster.is_orphan(self, packet: Packet) -> Bool {
-  packet.body is :report(report) and report.run <= latest_ended_run(@hosts[packet.from])
+  packet.body is :report(report) and report.run <= latest_ended_run(@hosts[packet.link.from])
 }
 
 // Runs the check on many clusters, each after its own stretch of random steps.
@@ -189,7 +189,7 @@ fn after_dropped_post() -> Cluster {
   var cluster = Cluster(2)
   cluster.post(0, "dropped")
   cluster.finish_work(0)
-  cluster.drop_reports(0, 1)
+  cluster.drop_reports(Link { from: 0, to: 1 })
   expect cluster.in_flight.all(packet => packet.body is not :report(_))
   cluster
 }
@@ -218,7 +218,7 @@ test "a drop leaves a notice only for a report of the present run, to a host tha
   (id, returns) = each((0, false), (0, true), (1, false))
   cluster.switch_off(id)
   if returns { cluster.switch_on(id) }
-  cluster.drop_reports(0, 1)
+  cluster.drop_reports(Link { from: 0, to: 1 })
   expect cluster.in_flight.size == 1 and cluster.in_flight[0].body == :crash_notice(1)
 }
 
@@ -226,7 +226,7 @@ test "drops don't pile up notices" {
   var cluster = after_dropped_post()
   cluster.post(0, "dropped too")
   cluster.finish_work(0)
-  cluster.drop_reports(0, 1)
+  cluster.drop_reports(Link { from: 0, to: 1 })
   expect cluster.in_flight.size == 1
 }
 
@@ -237,7 +237,7 @@ test "whichever reports are dropped, everyone ends up available with the same bo
       cluster.take_random_step(edit rng, 100)
       if rng.chance(0.2) and rng.choice(cluster.in_flight) is some(packet) {
         if packet.body is :report(_) { drop_count += 1 }
-        cluster.drop_reports(packet.from, packet.to)
+        cluster.drop_reports(packet.link)
       }
 
       cluster.expect_no_lost_posts()

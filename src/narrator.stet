@@ -3,6 +3,7 @@
 import printf
 import ./cluster { Cluster, has_available_host }
 import ./host { Host, Receipt }
+import ./packet { Link }
 import ./record { HostId }
 
 pub type Narrator {
@@ -69,12 +70,12 @@ pub fn Narrator.tell_losses(edit self, lost: [Receipt]) {
   }
 }
 
-pub fn Narrator.dropped(edit self, from: HostId, to: HostId) {
-  @say("Messages on their way from {@names[from]} to {@names[to]} are dropped.")
+pub fn Narrator.dropped(edit self, link: Link) {
+  @say("Messages on their way from {@names[link.from]} to {@names[link.to]} are dropped.")
 }
 
-pub fn Narrator.refused_to_drop(edit self, from: HostId, to: HostId) {
-  @say("Refused: the link from {@names[from]} to {@names[to]} isn't held.")
+pub fn Narrator.refused_to_drop(edit self, link: Link) {
+  @say("Refused: the link from {@names[link.from]} to {@names[link.to]} isn't held.")
 }
 
 pub fn Narrator.came_back(edit self, host: Host) {

@@ -2,9 +2,10 @@
 // true when it's said, and after each action the reader has to know how things really stand.
 import random
 import ./host { Phase }
+import ./packet { Link }
 import ./record { Record }
 import ./rough_runs { any_action_or_mishap, any_max_deliveries, host_names, interrupting_action }
-import ./simulation { Action, Link, Simulation }
+import ./simulation { Action, Simulation }
 
 // A line with its particulars taken out. `bo copies 2 missing posts from cy.` has the form
 // `H copies N missing post from H`. Punctuation and plurals are left to the tests of whole stories.

@@ -3,8 +3,8 @@
 // Whatever one host still has to learn of another is on its way: it's in flight, or its sender owes
 // a report, or will when a drop notice arrives. Every step keeps that true, except for one that
 // discards a packet which is still needed.
-import ./cluster { Packet }
 import ./host { Host, Report }
+import ./packet { Packet }
 import ./safety {
   History, ended, has_all, is_answered_by, is_confirmed_by, joined, mourned, noticed, posts,
 }
@@ -12,8 +12,8 @@ import ./safety {
 pub spec fn is_on(host: Host) -> Bool { host.phase is not :off }
 
 pub spec fn is_notice_of(packet: Packet, from: Host, to: Host) -> Bool {
-  packet.from == from.id
-    and packet.to == to.id
+  packet.link.from == from.id
+    and packet.link.to == to.id
     and packet.body is :crash_notice(run)
     and run == ended(from)
 }
@@ -32,7 +32,7 @@ pub spec fn gets_retirement_notice(from: Host, to: Host, packets: [Packet]) -> B
     or not is_on(to)
     or safety.knows_retired(to, from.id)
     or any packet in packets {
-      packet.from == from.id and packet.to == to.id and packet.body is :retirement_notice
+      packet.link.from == from.id and packet.link.to == to.id and packet.body is :retirement_notice
     }
 }
 
@@ -105,8 +105,8 @@ pub spec fn is_fresh(report: Report, from: Host, to: Host) -> Bool {
 
 // Whether the packet is a report on this link, from the sender's present run.
 pub spec fn is_greeting(packet: Packet, from: Host, to: Host) -> Bool {
-  packet.from == from.id
-    and packet.to == to.id
+  packet.link.from == from.id
+    and packet.link.to == to.id
     and packet.body is :report(report)
     and report.run == from.run
 }
@@ -117,8 +117,8 @@ pub spec fn is_news(packet: Packet, from: Host, to: Host) -> Bool {
 
 // Whether the packet will have `from` report to `to` again, if both are on.
 pub spec fn is_reminder(packet: Packet, from: Host, to: Host) -> Bool {
-  packet.from == from.id
-    and packet.to == to.id
+  packet.link.from == from.id
+    and packet.link.to == to.id
     and packet.body is :drop_notice(connection)
     and connection.from_run == from.run
     and connection.to_run == to.run
@@ -154,11 +154,11 @@ pub spec fn reports_flow(hosts: [Host], packets: [Packet]) -> Bool {
 
 // Whether the packet is all that its link needs, as a report is when it has just been sent.
 pub spec fn is_latest(packet: Packet, hosts: [Host]) -> Bool {
-  packet.from < hosts.size
-    and packet.to < hosts.size
-    and is_greeting(packet, hosts[packet.from], hosts[packet.to])
-    and if heard(hosts[packet.from], packet.to) >= hosts[packet.to].run {
-      is_news(packet, hosts[packet.from], hosts[packet.to])
+  packet.link.from < hosts.size
+    and packet.link.to < hosts.size
+    and is_greeting(packet, hosts[packet.link.from], hosts[packet.link.to])
+    and if heard(hosts[packet.link.from], packet.link.to) >= hosts[packet.link.to].run {
+      is_news(packet, hosts[packet.link.from], hosts[packet.link.to])
     }
 }
 
@@ -166,8 +166,7 @@ pub spec fn is_latest(packet: Packet, hosts: [Host]) -> Bool {
 pub spec fn is_replaced(packets: [Packet], index: Int, hosts: [Host]) -> Bool {
   0 <= index < packets.size - 1
     and packets[index].body is :report(_)
-    and packets[index].from == packets[packets.size - 1].from
-    and packets[index].to == packets[packets.size - 1].to
+    and packets[index].link == packets[packets.size - 1].link
     and is_latest(packets[packets.size - 1], hosts)
 }
 
@@ -273,10 +272,10 @@ pub proof fn report_is_sent(before: [Host], after: [Host], packets: [Packet], pa
     before[id].id == id and before[id].peers.size == before.size
   }
 
-  require safety.differ_only_at(before, after, packet.from)
-  require has_heard_the_same(before[packet.from], after[packet.from])
+  require safety.differ_only_at(before, after, packet.link.from)
+  require has_heard_the_same(before[packet.link.from], after[packet.link.from])
   require every x in 0..before.size {
-    x == packet.to or owes(after[packet.from], x) == owes(before[packet.from], x)
+    x == packet.link.to or owes(after[packet.link.from], x) == owes(before[packet.link.from], x)
   }
 
   claim if reports_flow(before, packets) and is_latest(packet, after) {
@@ -316,14 +315,14 @@ pub proof fn report_is_spent(
 ) {
   require every id in 0..hosts.size { hosts[id].id == id and hosts[id].peers.size == hosts.size }
   require every each in packets { each == packet or rest.has(each) }
-  require packet.to < hosts.size,
+  require packet.link.to < hosts.size,
     packet.body == :report(report),
-    report.from == packet.from,
-    packet.from < hosts.size
-  require receiver.id == packet.to,
-    receiver.run == hosts[packet.to].run,
+    report.from == packet.link.from,
+    packet.link.from < hosts.size
+  require receiver.id == packet.link.to,
+    receiver.run == hosts[packet.link.to].run,
     receiver.peers.size == hosts.size
-  require has_learned(receiver, hosts[packet.to], report)
+  require has_learned(receiver, hosts[packet.link.to], report)
   claim if reports_flow(hosts, packets) { reports_flow(hosts, rest) }
 
   prove every a in 0..hosts.size {
@@ -332,8 +331,8 @@ pub proof fn report_is_spent(
     }
   }
 
-  prove if is_news(packet, hosts[packet.from], hosts[packet.to]) {
-    is_up_to_date(hosts[packet.from], hosts[packet.to])
+  prove if is_news(packet, hosts[packet.link.from], hosts[packet.link.to]) {
+    is_up_to_date(hosts[packet.link.from], hosts[packet.link.to])
   }
 }
 
@@ -372,15 +371,16 @@ pub proof fn drop_notice_arrives(
   rest: [Packet],
   packet: Packet,
 ) {
-  spec id = packet.from
+  spec id = packet.link.from
 
   require every x in 0..before.size { before[x].id == x }
   require safety.differ_only_at(before, after, id), has_heard_the_same(before[id], after[id])
   require every x in 0..before.size { owes(after[id], x) or not owes(before[id], x) }
   require every each in packets { each == packet or rest.has(each) }
-  require packet.to < before.size, packet.body is :drop_notice(_)
-  require if is_reminder(packet, before[id], before[packet.to]) and is_on(before[packet.to]) {
-    owes(after[id], packet.to)
+  require packet.link.to < before.size, packet.body is :drop_notice(_)
+  require if is_reminder(packet, before[id], before[packet.link.to])
+      and is_on(before[packet.link.to]) {
+    owes(after[id], packet.link.to)
   }
 
   claim if reports_flow(before, packets) { reports_flow(after, rest) }
@@ -452,10 +452,10 @@ pub proof fn notices_still_flow(before: [Host], after: [Host], packets: [Packet]
 pub proof fn notice_is_spent(hosts: [Host], packets: [Packet], rest: [Packet], packet: Packet) {
   require every id in 0..hosts.size { hosts[id].id == id }
   require every each in packets { each == packet or rest.has(each) }
-  require packet.to < hosts.size and match packet.body {
+  require packet.link.to < hosts.size and match packet.body {
     :report(_) | :drop_notice(_) => true
-    :crash_notice(run) => noticed(hosts[packet.to], packet.from) >= run
-    :retirement_notice => safety.knows_retired(hosts[packet.to], packet.from)
+    :crash_notice(run) => noticed(hosts[packet.link.to], packet.link.from) >= run
+    :retirement_notice => safety.knows_retired(hosts[packet.link.to], packet.link.from)
   }
 
   claim if notices_flow(hosts, packets) { notices_flow(hosts, rest) }

@@ -1,8 +1,9 @@
 // Random runs for the tests. They're rougher than the random command's: several links are held at
 // once, several hosts switch together, and actions needn't make sense.
 import random
+import ./packet { Link }
 import ./record { HostId }
-import ./simulation { Action, Link, Simulation }
+import ./simulation { Action, Simulation }
 
 pub const host_names: List<Text> = ["ann", "bo", "cy", "dee", "eve"]
 

@@ -1,6 +1,7 @@
 // The text form of a simulation: a line that names the hosts, and then an action on each line.
+import ./packet { Link }
 import ./record { HostId }
-import ./simulation { Action, Link }
+import ./simulation { Action }
 
 pub data Script { names: List<Text>, actions: List<Action> }
 

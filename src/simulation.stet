@@ -2,18 +2,16 @@
 // decides.
 import random
 import ./cluster {
-  Cluster, Packet, are_retired_alike, same_hosts_on_and_posts_taken, drops_just, has_available_host,
-  is_at_rest,
+  Cluster, carries_reports, are_retired_alike, same_hosts_on_and_posts_taken, drops_just,
+  has_available_host, is_at_rest,
 }
 import ./host { Host }
 import ./narrator { Narrator }
+import ./packet { Link, Packet }
 import ./progress
 import ./record { HostId }
 import ./rest { are_idle, is_idle }
 import ./safety
-
-// One direction between two hosts. It also carries the notice that `from` has crashed.
-pub data Link { from: HostId, to: HostId }
 
 pub type Action =
   | on(List<HostId>)
@@ -323,7 +321,7 @@ fn Simulation.post(edit self, id: HostId, text: Str) -> Bool {
 spec fn has_dropped(link: Link, held: Set<Link>, before: Cluster, after: Cluster) -> Bool {
   after.hosts == before.hosts
     and if held.has(link) {
-      drops_just(link.from, link.to, before.in_flight, after.in_flight)
+      drops_just(link, before.in_flight, after.in_flight)
     } else {
       after.in_flight == before.in_flight
     }
@@ -332,17 +330,16 @@ spec fn has_dropped(link: Link, held: Set<Link>, before: Cluster, after: Cluster
 fn Simulation.drop(edit self, link: Link) -> Bool {
   claim result == (@cluster.in_flight != old @cluster.in_flight)
   claim has_dropped(link, @held, old @cluster, @cluster)
-  claim @cluster.in_flight == old @cluster.in_flight or any packet in old @cluster.in_flight {
-    packet.from == link.from and packet.to == link.to and packet.body is :report(_)
-  }
+  claim @cluster.in_flight == old @cluster.in_flight
+    or carries_reports(link, old @cluster.in_flight)
 
   if not @held.has(link) {
-    @narrator.refused_to_drop(link.from, link.to)
+    @narrator.refused_to_drop(link)
     return false
   }
 
-  @narrator.dropped(link.from, link.to)
-  @cluster.drop_reports(link.from, link.to)
+  @narrator.dropped(link)
+  @cluster.drop_reports(link)
 }
 
 fn Simulation.admits_users(edit self, id: HostId) -> Bool {
@@ -351,13 +348,9 @@ fn Simulation.admits_users(edit self, id: HostId) -> Bool {
   is_available
 }
 
-spec fn Simulation.holds_back(self, packet: Packet) -> Bool {
-  @held.has(Link { from: packet.from, to: packet.to })
-}
+spec fn Simulation.holds_back(self, packet: Packet) -> Bool { @held.has(packet.link) }
 
-fn Simulation.is_held(self, packet: Packet) -> Bool {
-  @held.has(Link { from: packet.from, to: packet.to })
-}
+fn Simulation.is_held(self, packet: Packet) -> Bool { @held.has(packet.link) }
 
 fn Simulation.pick_packet(edit self) -> Size? {
   claim @cluster == old @cluster and identical(@held, old @held)
@@ -391,7 +384,7 @@ fn Simulation.deliver(edit self, index: Size) {
   claim if are_idle(old @cluster.hosts) { are_idle(@cluster.hosts) }
   claim same_hosts_on_and_posts_taken(old @cluster.hosts, @cluster.hosts)
 
-  (from, id) = (@cluster.in_flight[index].from, @cluster.in_flight[index].receiver())
+  (from, id) = (@cluster.in_flight[index].link.from, @cluster.in_flight[index].receiver())
   had = @cluster.hosts[id].record.post_count()
   @cluster.deliver(index)
 
@@ -443,5 +436,5 @@ fn Simulation.discard_superseded_report(edit self) {
 
 fn supersedes(newer: Packet, older: Packet) -> Bool {
   (:report(new_report), :report(old_report)) = (newer.body, older.body) else return false
-  newer.from == older.from and newer.to == older.to and new_report.run == old_report.run
+  newer.link == older.link and new_report.run == old_report.run
 }

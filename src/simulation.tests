@@ -403,9 +403,7 @@ test "a drop takes just the reports on its link, changes no host, and says one l
       :drop(link) = action else continue
 
       kept = reports_and_notices(before).filter(
-        packet => (packet.from, packet.to) != (link.from, link.to)
-          or packet.body is not :report(_)
-          or not before.held.has(link)
+        packet => packet.link != link or packet.body is not :report(_) or not before.held.has(link)
       )
       expect reports_and_notices(simulation) == kept
       expect simulation.cluster.hosts == before.cluster.hosts and simulation.held == before.held
