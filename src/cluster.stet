@@ -50,8 +50,8 @@ pub type Cluster {
       and not (packet.body is :report(_) and @hosts[packet.link.from].is_retired)
   }
 
-  // A report that has been dropped doesn't come back. The only way onto a link is to be sent by a
-  // host that's on, and to show that host as it is then.
+  // A report that has been dropped or discarded doesn't come back. The only way onto a link is to
+  // be sent by a host that's on, and to show that host as it is then.
   claim every method {
     every packet in @in_flight { (old @in_flight).has(packet) or is_new(packet, @hosts) }
   }
@@ -59,7 +59,7 @@ pub type Cluster {
   // An acknowledgment is never taken back.
   claim every method { (old @receipts).is_prefix_of(@receipts) }
 
-  // Every host that's on is told of every crash and retirement, unless `discard` drops the notice.
+  // Every host that's on is told of every crash and retirement, unless the notice is discarded.
   claim every method except [discard] {
     if notices_flow(old @hosts, old @in_flight) { notices_flow(@hosts, @in_flight) }
   }
@@ -264,7 +264,8 @@ fn Cluster.deliver_report(edit self, id: HostId, report: Report) {
   proof progress.report_arrives(old @hosts, @hosts, @history, @in_flight, id, report)
 }
 
-// Drops a packet. That never loses a post, but a wait may not end unless a report replaces it.
+// Takes one packet off the network, and tells nobody. That never loses a post, but a wait may not
+// end unless a report replaces it. No user can discard: the simulation does, to save memory.
 pub fn Cluster.discard(edit self, index: Size) {
   claim if notices_flow(old @hosts, old @in_flight) and (old @in_flight)[index].body is :report(_) {
     notices_flow(@hosts, @in_flight)
@@ -283,8 +284,8 @@ fn Cluster.connection(self, link: Link) -> Connection? {
   Connection { from_run: @hosts[link.from].run, to_run: @hosts[link.to].run }
 }
 
-// Drops every report on a link, and returns whether there were any. The notices stay, as they come
-// from the network.
+// A user's `drop`. It takes every report off the link, and returns whether there were any. The
+// notices stay, as they come from the network.
 pub fn Cluster.drop_reports(edit self, link: Link) -> ignorable Bool {
   claim @hosts == old @hosts and drops_just(link, old @in_flight, @in_flight)
   claim result == (@in_flight != old @in_flight)

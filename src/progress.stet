@@ -404,7 +404,7 @@ pub spec fn has_news(before: Host, after: Host) -> Bool {
     }
 }
 
-// Such a change leaves nobody uninformed. A host that hears of a retirement drops its fresh
+// Such a change leaves nobody uninformed. A host that hears of a retirement forgets its fresh
 // answers, but those came from hosts that have yet to hear of it, and that will then answer again.
 pub proof fn host_has_news(
   before: [Host],
