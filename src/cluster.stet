@@ -102,6 +102,7 @@ pub fn Cluster.is_open(self) -> Bool {
   @hosts.any(host => host.phase is :available)
 }
 
+// The host's latest run that has really ended, which is what a crash notice tells the others.
 fn latest_ended_run(host: Host) -> Run {
   if host.phase is :off { host.run } else { host.run - 1 }
 }

@@ -29,20 +29,20 @@ pub data Peer {
   heard_run: Run = 0,              // The peer's latest run that sent a report.
   combined_run: Run = 0,           // The latest whose report was combined with this host's record.
   available_run: Run = 0,          // The latest that said, in such a report, that it was available.
-  ended_run: Run = 0,              // The latest that a crash notice named.
+  noticed_run: Run = 0,            // The latest that a crash notice named.
   posts_held: List<Size>,          // How many of each host's posts the peer is known to have.
   has_confirmed: Bool = false,     // It has stored that this run joined, and sent all its posts.
   has_fresh_answer: Bool = false,  // It confirmed knowing of every retirement that this host does.
   is_owed_report: Bool = false,
 }
 
-fn Peer.is_back(self) -> Bool { @combined_run > @ended_run }
+fn Peer.is_back(self) -> Bool { @combined_run > @noticed_run }
 
-fn Peer.is_available(self) -> Bool { @available_run > @ended_run }
+fn Peer.is_available(self) -> Bool { @available_run > @noticed_run }
 
 pub type Host {
   pub readonly id: HostId,
-  pub readonly is_retired: Bool = false,  // It stays off for good.
+  pub readonly is_retired: Bool = false,  // It stays off for good, whether or not others know.
 
   // These are on disk. Each method stores its change before anything is sent.
   pub readonly run: Run,
@@ -98,7 +98,7 @@ pub fn Host.take_post(edit self, text: Str) {
 }
 
 pub fn Host.receive_crash_notice(edit self, crashed: HostId, run: Run) {
-  @peers[crashed].ended_run = max(@peers[crashed].ended_run, run)
+  @peers[crashed].noticed_run = max(@peers[crashed].noticed_run, run)
 }
 
 // A new report says all that the dropped ones did.
@@ -117,13 +117,13 @@ pub fn Host.hear_of_retirements(edit self, retired: [HostId]) {
       peer == Peer {
         ..(old @peers)[other],
         has_fresh_answer: false,
-        is_owed_report: (old @peers)[other].is_owed_report or peer.heard_run > peer.ended_run,
+        is_owed_report: (old @peers)[other].is_owed_report or peer.heard_run > peer.noticed_run,
       }
     }
   }
 
-  if retired.all(other => @record.is_retired(other)) { return }
-  @record.retire(retired)
+  if retired.all(other => @record.knows_retired(other)) { return }
+  @record.note_retirements(retired)
   @owe_reports()
 
   // A peer may have been sent more posts after it answered, by a host that can no longer be asked.
@@ -171,7 +171,7 @@ fn raise_counts(edit counts: [Size], updates: [Update]) {
 
 fn Host.combine(edit self, report: Report) {
   claim if not progress.has_record_of(old self, self) {
-    every peer in @peers { peer.is_owed_report or peer.heard_run <= peer.ended_run }
+    every peer in @peers { peer.is_owed_report or peer.heard_run <= peer.noticed_run }
   }
 
   if @record.is_behind(report.updates) { @owe_reports() }
@@ -195,11 +195,11 @@ fn Host.owe_reports(edit self) {
   }
 
   claim every other, peer in @peers {
-    peer.is_owed_report == ((old @peers)[other].is_owed_report or peer.heard_run > peer.ended_run)
+    peer.is_owed_report == ((old @peers)[other].is_owed_report or peer.heard_run > peer.noticed_run)
   }
 
   for edit peer in @peers {
-    if peer.heard_run > peer.ended_run { peer.is_owed_report = true }
+    if peer.heard_run > peer.noticed_run { peer.is_owed_report = true }
   }
 }
 
@@ -242,7 +242,7 @@ pub fn Host.must_ask_everyone(self) -> Bool {
 }
 
 // Whether the host is one of the others that, as far as this one knows, aren't retired.
-fn Host.can_ask(self, other: HostId) -> Bool { other != @id and not @record.is_retired(other) }
+fn Host.can_ask(self, other: HostId) -> Bool { other != @id and not @record.knows_retired(other) }
 
 // Joining at once would be just as safe. But a host that has joined could have failed last, so a
 // short visit during an outage would give everyone one more host to wait for.
@@ -255,7 +255,7 @@ fn Host.should_join(self) -> Bool {
     @record.retired.has(other) == safety.knows_retired(self, other)
   }
 
-  if any other, peer in @peers { peer.is_available() and not @record.is_retired(other) } {
+  if any other, peer in @peers { peer.is_available() and not @record.knows_retired(other) } {
     return true
   }
 
@@ -295,19 +295,20 @@ pub fn Host.become_available(edit self) {
 pub fn Host.should_mourn(self, other: HostId) -> Bool {
   claim result == (@phase is :available and rest.has_outlived(self, other))
 
-  @phase is :available and @ended_run(other) > @record.entries[other].mourned
+  @phase is :available and @run_to_mourn(other) > @record.entries[other].mourned
 }
 
-// News of a retirement can come from another host, ahead of the crash notice.
-fn Host.ended_run(self, other: HostId) -> Run {
-  noticed = @peers[other].ended_run
-  if @record.is_retired(other) { max(noticed, @record.entries[other].joined) } else { noticed }
+// The other host's latest run that this one knows has ended. News of a retirement can come from
+// another host, ahead of the crash notice.
+fn Host.run_to_mourn(self, other: HostId) -> Run {
+  noticed = @peers[other].noticed_run
+  if @record.knows_retired(other) { max(noticed, @record.entries[other].joined) } else { noticed }
 }
 
 pub fn Host.mourn(edit self, other: HostId) {
   proved require @should_mourn(other)
 
-  @record.mourn(other, @ended_run(other))
+  @record.mourn(other, @run_to_mourn(other))
   @owe_reports()
 }
 

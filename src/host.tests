@@ -155,7 +155,7 @@ test "news of a retirement is kept and passed on, and only an available host out
   bo.restart()
   bo.hear_of_retirements([2])
   bo.restart()
-  expect send(edit bo, edit ann) and bo.record.is_retired(2) and bo.record.lists(2)
+  expect send(edit bo, edit ann) and bo.record.knows_retired(2) and bo.record.lists(2)
 
   talk(edit ann, edit bo)
   expect bo.phase is :available and bo.record.listed() == [0, 1]

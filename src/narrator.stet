@@ -119,7 +119,7 @@ pub fn Narrator.reopened(edit self, host: Host, cluster: Cluster) {
 
 // Why a returning host has to ask everyone.
 fn Narrator.doubt_of(self, host: Host) -> Text {
-  retired = host.record.listed().filter(other => host.record.is_retired(other))
+  retired = host.record.listed().filter(other => host.record.knows_retired(other))
   "The records can't rule out {@list(retired)}, now retired"
 }
 

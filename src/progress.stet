@@ -308,13 +308,13 @@ pub proof fn report_is_sent(before: [Host], after: [Host], packets: [Packet], pa
 pub proof fn report_is_spent(
   hosts: [Host],
   packets: [Packet],
-  rest: [Packet],
+  packets_left: [Packet],
   packet: Packet,
   receiver: Host,
   report: Report,
 ) {
   require every id in 0..hosts.size { hosts[id].id == id and hosts[id].peers.size == hosts.size }
-  require every each in packets { each == packet or rest.has(each) }
+  require every each in packets { each == packet or packets_left.has(each) }
   require packet.link.to < hosts.size,
     packet.body == :report(report),
     report.from == packet.link.from,
@@ -323,11 +323,11 @@ pub proof fn report_is_spent(
     receiver.run == hosts[packet.link.to].run,
     receiver.peers.size == hosts.size
   require has_learned(receiver, hosts[packet.link.to], report)
-  claim if reports_flow(hosts, packets) { reports_flow(hosts, rest) }
+  claim if reports_flow(hosts, packets) { reports_flow(hosts, packets_left) }
 
   prove every a in 0..hosts.size {
     every b in 0..hosts.size {
-      if greets(hosts[a], hosts[b], packets) { greets(hosts[a], hosts[b], rest) }
+      if greets(hosts[a], hosts[b], packets) { greets(hosts[a], hosts[b], packets_left) }
     }
   }
 
@@ -341,24 +341,24 @@ pub proof fn notice_arrives(
   before: [Host],
   after: [Host],
   packets: [Packet],
-  rest: [Packet],
+  packets_left: [Packet],
   id: Int,
 ) {
   require every x in 0..before.size { before[x].id == x }
   require safety.differ_only_at(before, after, id), has_heard_the_same(before[id], after[id])
   require every x in 0..before.size { owes(after[id], x) == owes(before[id], x) }
-  require every packet in packets { packet.body is :crash_notice(_) or rest.has(packet) }
-  claim if reports_flow(before, packets) { reports_flow(after, rest) }
+  require every packet in packets { packet.body is :crash_notice(_) or packets_left.has(packet) }
+  claim if reports_flow(before, packets) { reports_flow(after, packets_left) }
 
   prove every a in 0..after.size {
     every b in 0..after.size {
-      if greets(before[a], before[b], packets) { greets(after[a], after[b], rest) }
+      if greets(before[a], before[b], packets) { greets(after[a], after[b], packets_left) }
     }
   }
 
   prove every a in 0..after.size {
     every b in 0..after.size {
-      if informs(before[a], before[b], packets) { informs(after[a], after[b], rest) }
+      if informs(before[a], before[b], packets) { informs(after[a], after[b], packets_left) }
     }
   }
 }
@@ -368,7 +368,7 @@ pub proof fn drop_notice_arrives(
   before: [Host],
   after: [Host],
   packets: [Packet],
-  rest: [Packet],
+  packets_left: [Packet],
   packet: Packet,
 ) {
   spec id = packet.link.from
@@ -376,14 +376,14 @@ pub proof fn drop_notice_arrives(
   require every x in 0..before.size { before[x].id == x }
   require safety.differ_only_at(before, after, id), has_heard_the_same(before[id], after[id])
   require every x in 0..before.size { owes(after[id], x) or not owes(before[id], x) }
-  require every each in packets { each == packet or rest.has(each) }
+  require every each in packets { each == packet or packets_left.has(each) }
   require packet.link.to < before.size, packet.body is :drop_notice(_)
   require if is_reminder(packet, before[id], before[packet.link.to])
       and is_on(before[packet.link.to]) {
     owes(after[id], packet.link.to)
   }
 
-  claim if reports_flow(before, packets) { reports_flow(after, rest) }
+  claim if reports_flow(before, packets) { reports_flow(after, packets_left) }
 }
 
 // Whether a host has changed only in ways that it owes everyone a report of.
@@ -449,14 +449,19 @@ pub proof fn notices_still_flow(before: [Host], after: [Host], packets: [Packet]
 }
 
 // Once its host knows what a notice says, the packet is no longer needed.
-pub proof fn notice_is_spent(hosts: [Host], packets: [Packet], rest: [Packet], packet: Packet) {
+pub proof fn notice_is_spent(
+  hosts: [Host],
+  packets: [Packet],
+  packets_left: [Packet],
+  packet: Packet,
+) {
   require every id in 0..hosts.size { hosts[id].id == id }
-  require every each in packets { each == packet or rest.has(each) }
+  require every each in packets { each == packet or packets_left.has(each) }
   require packet.link.to < hosts.size and match packet.body {
     :report(_) | :drop_notice(_) => true
     :crash_notice(run) => noticed(hosts[packet.link.to], packet.link.from) >= run
     :retirement_notice => safety.knows_retired(hosts[packet.link.to], packet.link.from)
   }
 
-  claim if notices_flow(hosts, packets) { notices_flow(hosts, rest) }
+  claim if notices_flow(hosts, packets) { notices_flow(hosts, packets_left) }
 }

@@ -1,4 +1,5 @@
-// What a host keeps on its disk: the posts, and which hosts were running alongside it.
+// What a host keeps on its disk: the posts, which hosts were running alongside it, and which it has
+// heard are retired.
 //
 // Every part of a record only grows, so two records combine by taking the larger of each part, and
 // it doesn't matter how late an update arrives, or in what order.
@@ -84,7 +85,8 @@ pub fn Record.lists(self, host: HostId) -> Bool { @entries[host].joined > @entri
 
 pub fn Record.listed(self) -> List<HostId> { @hosts_where(host => @lists(host)) }
 
-pub fn Record.is_retired(self, host: HostId) -> Bool { @retired.has(host) }
+// The news may be late, so a host can be retired before every record knows.
+pub fn Record.knows_retired(self, host: HostId) -> Bool { @retired.has(host) }
 
 pub fn Record.hosts_where(self, is_wanted: fn(HostId) -> Bool) -> List<HostId> {
   var hosts = List<HostId>()
@@ -106,7 +108,7 @@ pub fn Record.join(edit self, host: HostId, run: Run) { @entries[host].joined = 
 
 pub fn Record.mourn(edit self, host: HostId, run: Run) { @entries[host].mourned = run }
 
-pub fn Record.retire(edit self, hosts: [HostId]) {
+pub fn Record.note_retirements(edit self, hosts: [HostId]) {
   claim every host in hosts { @retired.has(host) }
   claim every host in old @retired { @retired.has(host) }
   claim every host in @retired { (old @retired).has(host) or hosts.has(host) }

@@ -50,7 +50,7 @@ test "a reply follows the post that it answers, and ties go by host" {
 
 test "news of a retirement is kept once, and doesn't rule the host out" {
   var record = Record(3)
-  record.retire([1])
-  record.retire([2, 1])
+  record.note_retirements([1])
+  record.note_retirements([2, 1])
   expect record.retired == [1, 2] and record.listed() == [0, 1, 2]
 }

@@ -84,7 +84,7 @@ pub spec fn is_confirmed_by(host: Host, x: Int) -> Bool {
 }
 
 pub spec fn noticed(host: Host, x: Int) -> Int {
-  if 0 <= x < host.peers.size { host.peers[x].ended_run } else { 0 }
+  if 0 <= x < host.peers.size { host.peers[x].noticed_run } else { 0 }
 }
 
 pub spec fn own_posts_at(host: Host, x: Int) -> Int {

@@ -30,10 +30,10 @@ pub type Simulation {
   rng: random.Rng,
   narrator: Narrator,
 }
-  // The user is told each time that the board closes or reopens, and at no other time.
+  // The latest announcement that the board has closed or reopened is true.
   claim @narrator.told_open == has_available_host(@cluster.hosts)
 
-  // The user is told of every post that's lost, and of no other.
+  // The posts that the narrator has picked out to report as lost are just those that are.
   claim every receipt in @cluster.lost { @narrator.told_lost.has(receipt) }
   claim every receipt in @narrator.told_lost { @cluster.lost.has(receipt) }
 
