@@ -4,8 +4,9 @@ import random
 import ./host { Phase }
 import ./packet { Link }
 import ./record { Record }
-import ./rough_runs { any_action_or_mishap, any_max_deliveries, host_names, interrupting_action }
+import ./rough_runs { any_action_or_mishap, any_max_deliveries, interrupting_action }
 import ./simulation { Action, Simulation }
+import ./tests/helpers { after, ann, bo, cy, host_names, play_all }
 
 // A line with its particulars taken out. `bo copies 2 missing posts from cy.` has the form
 // `H copies N missing post from H`. Punctuation and plurals are left to the tests of whole stories.
@@ -371,42 +372,42 @@ test "every explanation is true when hosts post and go off in the middle of a re
   expect left_out_count > 10
 }
 
-fn story_of(actions: [Action]) -> Text {
-  var simulation = Simulation(host_names[..3], 1)
-  actions.map(action => simulation.play(action)).join("")
-}
-
 test "an outage is told in full, with its unacknowledged post" {
-  link = Link { from: 0, to: 1 }
-  expect story_of([:off([2]), :hold(link), :post(0, "hi"), :status, :off([0, 1, 2]), :status])
-    == """
-        cy goes off.
-        ann and bo record who is running: ann and bo.
-        ann waits for bo (on, but delayed) to store a post, or to be reported down.
-        The board is open, and has acknowledged 0 posts.
-        ann: available, 1 post, record lists ann and bo.
-        bo: available, 0 posts, record lists ann and bo.
-        cy: off, 0 posts, record lists ann, bo and cy.
-        ann waits for bo (on, but delayed) to store a post, or to be reported down.
-        ann goes off, leaving 1 post unacknowledged.
-        bo goes off.
-        cy is already off.
-        No host is available, so the board is closed.
-        The board is closed, and has acknowledged 0 posts.
-        ann: off, 1 post, record lists ann and bo.
-        bo: off, 0 posts, record lists ann and bo.
-        cy: off, 0 posts, record lists ann, bo and cy.
+  link = Link { from: ann, to: bo }
+  var simulation = Simulation(host_names[..3], 1)
+  actions: List<Action> = [
+    :off([cy]),
+    :hold(link),
+    :post(ann, "hi"),
+    :status,
+    :off([ann, bo, cy]),
+    :status,
+  ]
+  expect play_all(edit simulation, actions) == """
+      cy goes off.
+      ann and bo record who is running: ann and bo.
+      ann waits for bo (on, but delayed) to store a post, or to be reported down.
+      The board is open, and has acknowledged 0 posts.
+      ann: available, 1 post, record lists ann and bo.
+      bo: available, 0 posts, record lists ann and bo.
+      cy: off, 0 posts, record lists ann, bo and cy.
+      ann waits for bo (on, but delayed) to store a post, or to be reported down.
+      ann goes off, leaving 1 post unacknowledged.
+      bo goes off.
+      cy is already off.
+      No host is available, so the board is closed.
+      The board is closed, and has acknowledged 0 posts.
+      ann: off, 1 post, record lists ann and bo.
+      bo: off, 0 posts, record lists ann and bo.
+      cy: off, 0 posts, record lists ann, bo and cy.
 
-      """
+    """
 }
 
 test "a host that comes back to an open board doesn't reopen it, even while a link is held" {
-  var simulation = Simulation(host_names[..3], 1)
-  for action in [Action.off([1, 2]), :post(0, "hi"), :hold(Link { from: 2, to: 0 })] {
-    _ = simulation.play(action)
-  }
-
-  expect simulation.play(:on([1, 0])) == """
+  link = Link { from: cy, to: ann }
+  var simulation = after([:off([bo, cy]), :post(ann, "hi"), :hold(link)], host_count: 3)
+  expect simulation.play(:on([bo, ann])) == """
       bo is back with 0 posts. Its record lists ann, bo and cy.
       ann is already on.
       bo copies 1 missing post from ann.
@@ -419,8 +420,8 @@ test "a host that comes back to an open board doesn't reopen it, even while a li
 test "a post is answered by its wait, even if that reads as it did for the post before" {
   var simulation = Simulation(host_names[..2], 1)
   wait = "  ann waits for bo (on, but delayed) to store a post, or to be reported down.\n"
-  expect simulation.play(:post(0, "first"), 1) == wait
-  _ = simulation.play(:hold(Link { from: 0, to: 1 }), 0)
-  expect simulation.play(:post(0, "second"))
+  expect simulation.play(:post(ann, "first"), 1) == wait
+  _ = simulation.play(:hold(Link { from: ann, to: bo }), 0)
+  expect simulation.play(:post(ann, "second"))
     == "  ann acknowledges \"first\", stored at ann and bo.\n{wait}"
 }

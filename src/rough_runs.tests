@@ -5,8 +5,6 @@ import ./packet { Link }
 import ./record { HostId }
 import ./simulation { Action, Simulation }
 
-pub const host_names: List<Text> = ["ann", "bo", "cy", "dee", "eve"]
-
 // A post's text is its step, so no two are alike.
 pub fn any_action(edit rng: random.Rng, simulation: Simulation, step: Int) -> Action {
   count = simulation.cluster.hosts.size

@@ -1,21 +1,8 @@
 import crc
 import ./host { Host }
 import ./script
-import ./rough_runs {
-  any_action_or_mishap, any_action_or_retirement, any_max_deliveries, host_names,
-}
-
-const names: List<Text> = ["ann", "bo", "cy", "dee"]
-const ann = 0
-const bo = 1
-const cy = 2
-const dee = 3
-
-fn after(actions: [Action]) -> Simulation {
-  var simulation = Simulation(names, 1)
-  for action in actions { _ = simulation.play(action) }
-  simulation
-}
+import ./rough_runs { any_action_or_mishap, any_action_or_retirement, any_max_deliveries }
+import ./tests/helpers { after, ann, bo, board_texts, cy, dee, host_names, play_all }
 
 test "the sole survivor reopens the board, and says why" {
   var simulation = after([:off([ann, bo, dee]), :post(cy, "alone"), :off([cy])])
@@ -54,11 +41,8 @@ test "a held link delays posts without piling up reports" {
 
 test "a held link keeps its report for one host when another is sent one" {
   link = Link { from: ann, to: cy }
-  var simulation = Simulation(names[..3], each(1..=20))
-  for action in [Action.off([bo]), :hold(link), :on([bo]), :release(link)] {
-    _ = simulation.play(action)
-  }
-
+  simulation =
+    after([:off([bo]), :hold(link), :on([bo]), :release(link)], host_count: 3, seed: each(1..=20))
   expect simulation.cluster.hosts.all(host => host.phase is :available)
 }
 
@@ -72,7 +56,7 @@ test "two held links to one host each keep their report" {
 test "a held link stays held through restarts, and keeps what was sent before them" {
   link = Link { from: ann, to: bo }
   var simulation = after([:off([cy, dee]), :hold(link), :post(ann, "hi"), :off([ann, bo])])
-  for action in [Action.on([ann]), :off([ann]), :on([bo])] { _ = simulation.play(action) }
+  play_all(edit simulation, [:on([ann]), :off([ann]), :on([bo])])
   expect simulation.cluster.hosts[bo].record.post_count() == 0
   expect simulation.play(:release(link)).starts_with("  bo copies 1 missing post from ann.\n")
 }
@@ -106,7 +90,7 @@ test "late confirmations reopen the board without a post that was never acknowle
 test "an action that's cut short delivers just so many packets" {
   // The hosts go off together, so their six crash notices reach nobody and cause no reports.
   count = each(0..=6)
-  var simulation = Simulation(names, 1)
+  var simulation = Simulation(host_names[..4], 1)
   _ = simulation.play(:off([ann, bo, cy, dee]), count)
   expect simulation.cluster.in_flight.size == 6 - count
 }
@@ -162,13 +146,11 @@ test "once its links are released, switching on the hosts that a wait names ends
   expect wait_count > 30
 }
 
-fn board_texts(host: Host) -> List<Text> { host.record.board().map(((_, post)) => post.text) }
-
 test "a post is shown after all that its host held when it was written" (
   seed: Int,
   retires_hosts: Bool,
 ) {
-  var rng = random.new(seed), simulation = Simulation(names, seed)
+  var rng = random.new(seed), simulation = Simulation(host_names[..4], seed)
   var held_when_written = Map<Text, List<Text>>()
   for step in 0..100 {
     action = any_action_or_retirement(edit rng, simulation, step, retires_hosts)
@@ -242,7 +224,7 @@ test "the board is open exactly when all who went down last are back" (
   seed: Int,
   retires_hosts: Bool,
 ) {
-  var rng = random.new(seed), simulation = Simulation(names, seed)
+  var rng = random.new(seed), simulation = Simulation(host_names[..4], seed)
   everyone: Set<HostId> = Set.of([ann, bo, cy, dee])
   var model = Model { remaining: everyone, on: everyone, last_group: everyone }
   for step in 0..60 {
@@ -290,20 +272,11 @@ test "the board is open exactly when all who went down last are back" (
 }
 
 test "a post that reaches a host after its answer is copied before the board reopens" {
-  var simulation = Simulation(names[..3], each(1..=20))
   (to_ann, to_bo, late) =
     (Link { from: cy, to: ann }, Link { from: cy, to: bo }, Link { from: bo, to: ann })
-  for action in [
-    Action.off([ann, bo]),
-    :post(cy, "late"),
-    :hold(to_ann),
-    :hold(to_bo),
-    :on([ann, bo]),
-  ] {
-    _ = simulation.play(action)
-  }
-
-  for action in [Action.hold(late), :release(to_bo)] { _ = simulation.play(action) }
+  var simulation = after([:off([ann, bo]), :post(cy, "late")], host_count: 3, seed: each(1..=20))
+  play_all(edit simulation, [:hold(to_ann), :hold(to_bo), :on([ann, bo])])
+  play_all(edit simulation, [:hold(late), :release(to_bo)])
   expect not simulation.play(:retire([cy])).contains("Lost")
   _ = simulation.play(:release(to_ann))
   expect simulation.cluster.hosts[ann].awaited() == [bo]
@@ -313,7 +286,7 @@ test "a post that reaches a host after its answer is copied before the board reo
 
 test "losses are told once, in the order acknowledged, whichever host is named first" {
   var simulation = after([:off([ann, dee]), :post(cy, "a"), :off([bo]), :post(cy, "b"), :on([bo])])
-  for action in [Action.post(bo, "c"), :off([bo]), :post(cy, "d")] { _ = simulation.play(action) }
+  play_all(edit simulation, [:post(bo, "c"), :off([bo]), :post(cy, "d")])
   expect simulation.play(:retire([cy, bo, cy])) == """
       cy goes off.
       No host is available, so the board is closed.
@@ -373,9 +346,7 @@ test "a post that's dropped before its host goes off stays on that host's disk" 
 test "the board reopens after the hosts' greetings are dropped in both directions" {
   links = [Link { from: ann, to: bo }, Link { from: bo, to: ann }]
   var simulation = after([:off([cy, dee]), :off([ann, bo]), :hold(links[0]), :hold(links[1])])
-  for action in [Action.on([ann, bo]), :drop(links[0]), :drop(links[1]), :release(links[0])] {
-    _ = simulation.play(action)
-  }
+  play_all(edit simulation, [:on([ann, bo]), :drop(links[0]), :drop(links[1]), :release(links[0])])
 
   expect not simulation.cluster.is_open()
   expect simulation.play(:release(links[1])).contains(" reopens the board ")
@@ -527,6 +498,6 @@ test "an acknowledgment counts a host that's off, but not one that's retired" {
     for to in [ann, bo] { _ = simulation.play(:hold(Link { from, to })) }
   }
 
-  for action in [Action.off([cy]), :retire([dee])] { _ = simulation.play(action) }
+  play_all(edit simulation, [:off([cy]), :retire([dee])])
   expect simulation.play(:release(late)) == "  ann acknowledges \"hi\", stored at ann, bo and cy.\n"
 }
