@@ -1,10 +1,9 @@
 // Plays rough runs to a reader, who has only the explanations to go by. Each sentence has to be
 // true when it's said, and after each action the reader has to know how things really stand.
-import random
 import ./host { Phase }
 import ./packet { Link }
 import ./record { Record }
-import ./rough_runs { any_action_or_mishap, any_max_deliveries, interrupting_action }
+import ./rough_runs { Mishaps, Runs, for_each_run }
 import ./simulation { Action, Simulation }
 import ./tests/helpers { after, ann, bo, cy, host_names, play_all }
 
@@ -334,19 +333,18 @@ fn Reader.follow(edit self, edit simulation: Simulation, action: Action, max_del
 }
 
 test "every explanation is true, and together they tell how things stand" {
-  (retires_hosts, drops, form_count) = each((false, false, 27), (true, false, 36), (true, true, 38))
+  (mishaps, form_count) = each((Mishaps.neither, 27), (Mishaps.retirements, 36), (Mishaps.both, 38))
   var forms_read = Set<Text>()
-  for seed in 0..400 {
-    count = 1 + seed % 5
-    var rng = random.new(seed), simulation = Simulation(host_names[..count], seed)
-    var reader = Reader(count)
+  for_each_run(Runs { count: 400, fewest_hosts: 1, mishaps }, (edit run) => {
+    var reader = Reader(run.host_count())
     for step in 0..80 {
-      action = any_action_or_mishap(edit rng, simulation, step, retires_hosts, drops)
-      reader.follow(edit simulation, action, any_max_deliveries(edit rng))
+      action = run.any_action(step)
+      max_deliveries = run.any_max_deliveries()
+      reader.follow(edit run.simulation, action, max_deliveries)
     }
 
     forms_read.add_all(reader.forms_read)
-  }
+  })
 
   // The runs led to a line of the status for each phase, and to every form of sentence but the one
   // that the next test is for.
@@ -356,17 +354,15 @@ test "every explanation is true, and together they tell how things stand" {
 // With one packet for each action, the reader sees every disk just as it was when a line was said.
 test "every explanation is true when hosts post and go off in the middle of a return" {
   var left_out_count = 0
-  for seed in 0..200 {
-    count = 2 + seed % 3
-    var rng = random.new(seed), simulation = Simulation(host_names[..count], seed)
-    var reader = Reader(count)
+  for_each_run(Runs { count: 200, most_hosts: 4, mishaps: :neither }, (edit run) => {
+    var reader = Reader(run.host_count())
     for step in 0..200 {
-      action = interrupting_action(edit rng, simulation, step)
-      reader.follow(edit simulation, action, 1)
+      action = run.interrupting_action(step)
+      reader.follow(edit run.simulation, action, 1)
     }
 
     if reader.forms_read.any(form => form.contains("lacks")) { left_out_count += 1 }
-  }
+  })
 
   // The runs would show little if no restart left out a post.
   expect left_out_count > 10

@@ -1,7 +1,7 @@
 import crc
 import ./host { Host }
 import ./script
-import ./rough_runs { any_action_or_mishap, any_action_or_retirement, any_max_deliveries }
+import ./rough_runs { Mishaps, RoughRun, Runs, for_each_run }
 import ./tests/helpers { after, ann, bo, board_texts, cy, dee, host_names, play_all }
 
 test "the sole survivor reopens the board, and says why" {
@@ -96,20 +96,16 @@ test "an action that's cut short delivers just so many packets" {
 }
 
 // Runs the check on many simulations, each after a rough run, once all its links are released.
-fn after_held_links(retires_hosts: Bool, drops: Bool, check: fn(edit Simulation)) {
+fn after_held_links(mishaps: Mishaps, check: fn(edit Simulation)) {
   // Retiring ends many waits, so it takes more runs to meet enough of them.
-  for seed in 0..if retires_hosts { 2000 } else { 600 } {
-    var rng = random.new(seed), simulation = Simulation(host_names[..2 + seed % 4], seed)
-    for step in 0..rng.between(1, 40) {
-      action = any_action_or_mishap(edit rng, simulation, step, retires_hosts, drops)
-      _ = simulation.play(action, any_max_deliveries(edit rng))
-    }
-
-    for link in simulation.held.keys() { _ = simulation.play(:release(link)) }
-    _ = simulation.play(:status)
-    expect simulation.cluster.in_flight.is_empty()
-    check(edit simulation)
-  }
+  count = if mishaps.has_retirements { 2000 } else { 600 }
+  for_each_run(Runs { count, mishaps }, (edit run) => {
+    for step in 0..run.rng.between(1, 40) { run.play_roughly(run.any_action(step)) }
+    run.release_every_link()
+    _ = run.simulation.play(:status)
+    expect run.simulation.cluster.in_flight.is_empty()
+    check(edit run.simulation)
+  })
 }
 
 fn is_up_to_date(host: Host, other: Host) -> Bool {
@@ -120,7 +116,7 @@ fn is_up_to_date(host: Host, other: Host) -> Bool {
 
 test "once its links are released, an open board leaves nobody waiting" {
   var open_count = 0
-  after_held_links(each(false, true), each(false, true), (edit simulation) => {
+  after_held_links(each(Mishaps.all), (edit simulation) => {
     hosts = simulation.cluster.hosts
     available = hosts.first_where(host => host.phase is :available) else return
     open_count += 1
@@ -132,7 +128,7 @@ test "once its links are released, an open board leaves nobody waiting" {
 
 test "once its links are released, switching on the hosts that a wait names ends it" {
   var wait_count = 0
-  after_held_links(each(false, true), each(false, true), (edit simulation) => {
+  after_held_links(each(Mishaps.all), (edit simulation) => {
     waiting = simulation.cluster.hosts.find_where(host => host.phase is :returning) else return
     wait_count += 1
     while simulation.cluster.hosts[waiting].phase is :returning {
@@ -146,21 +142,18 @@ test "once its links are released, switching on the hosts that a wait names ends
   expect wait_count > 30
 }
 
-test "a post is shown after all that its host held when it was written" (
-  seed: Int,
-  retires_hosts: Bool,
-) {
-  var rng = random.new(seed), simulation = Simulation(host_names[..4], seed)
+test "a post is shown after all that its host held when it was written" (seed: Int) {
+  var run = RoughRun(seed, host_count: 4, mishaps: each(Mishaps.neither, :retirements))
   var held_when_written = Map<Text, List<Text>>()
   for step in 0..100 {
-    action = any_action_or_retirement(edit rng, simulation, step, retires_hosts)
+    action = run.any_action(step)
     if action is :post(id, text) {
-      held_when_written[text] = board_texts(simulation.cluster.hosts[id])
+      held_when_written[text] = board_texts(run.simulation.cluster.hosts[id])
     }
 
-    _ = simulation.play(action, any_max_deliveries(edit rng))
+    run.play_roughly(action)
 
-    for host in simulation.cluster.hosts {
+    for host in run.simulation.cluster.hosts {
       shown = board_texts(host)
       for at, text in shown {
         expect held_when_written[text].all(each => shown[..at].has(each))
@@ -220,20 +213,17 @@ fn some_hosts(edit rng: random.Rng) -> List<HostId> {
   rng.sample<HostId>([ann, bo, cy, dee], rng.between(1, 3))
 }
 
-test "the board is open exactly when all who went down last are back" (
-  seed: Int,
-  retires_hosts: Bool,
-) {
-  var rng = random.new(seed), simulation = Simulation(host_names[..4], seed)
+test "the board is open exactly when all who went down last are back" (seed: Int) {
+  var run = RoughRun(seed, host_count: 4, mishaps: each(Mishaps.neither, :retirements))
   everyone: Set<HostId> = Set.of([ann, bo, cy, dee])
   var model = Model { remaining: everyone, on: everyone, last_group: everyone }
   for step in 0..60 {
-    ids = some_hosts(edit rng)
-    match rng.below(3) {
-      _ if retires_hosts and rng.chance(0.05) => {
+    ids = some_hosts(edit run.rng)
+    match run.rng.below(3) {
+      _ if run.mishaps.has_retirements and run.rng.chance(0.05) => {
         had = model.surviving()
         model.retire(ids)
-        losses = simulation.play(:retire(ids))
+        losses = run.simulation.play(:retire(ids))
           .lines()
           .filter(line => line.starts_with("  Lost: "))
           .map(line => "{line.cut_last(' ').1 else ""}")
@@ -241,20 +231,20 @@ test "the board is open exactly when all who went down last are back" (
       }
       0 => {
         model.switch_on(ids)
-        _ = simulation.play(:on(ids))
+        _ = run.simulation.play(:on(ids))
       }
       1 => {
         model.switch_off(ids)
-        _ = simulation.play(:off(ids))
+        _ = run.simulation.play(:off(ids))
       }
       else => {
         if model.is_open() and model.on.has(ids[0]) { model.post("{step}") }
-        _ = simulation.play(:post(ids[0], "{step}"))
+        _ = run.simulation.play(:post(ids[0], "{step}"))
       }
     }
 
-    expect simulation.cluster.receipts.map(receipt => receipt.text) == model.texts
-    for host in simulation.cluster.hosts {
+    expect run.simulation.cluster.receipts.map(receipt => receipt.text) == model.texts
+    for host in run.simulation.cluster.hosts {
       if not model.on.has(host.id) {
         expect host.phase is :off
       } else if model.is_open() {
@@ -365,23 +355,23 @@ fn reports_and_notices(simulation: Simulation) -> List<Packet> {
 
 test "a drop takes just the reports on its link, changes no host, and says one line" {
   var dropped_count = 0
-  for seed in 0..300 {
-    var rng = random.new(seed), simulation = Simulation(host_names[..2 + seed % 4], seed)
+  for_each_run(Runs { count: 300 }, (edit run) => {
     for step in 0..60 {
-      action = any_action_or_mishap(edit rng, simulation, step, retires_hosts: true, drops: true)
-      before = simulation
-      story = simulation.play(action)
+      action = run.any_action(step)
+      before = run.simulation
+      story = run.simulation.play(action)
       :drop(link) = action else continue
 
       kept = reports_and_notices(before).filter(
         packet => packet.link != link or packet.body is not :report(_) or not before.held.has(link)
       )
-      expect reports_and_notices(simulation) == kept
-      expect simulation.cluster.hosts == before.cluster.hosts and simulation.held == before.held
+      expect reports_and_notices(run.simulation) == kept
+      expect run.simulation.cluster.hosts == before.cluster.hosts
+      expect run.simulation.held == before.held
       expect story.lines().size == 1 and story.contains("are dropped") == before.held.has(link)
       dropped_count += reports_and_notices(before).size - kept.size
     }
-  }
+  })
 
   expect dropped_count > 100
 }
@@ -406,40 +396,38 @@ fn events_in(story: Str) -> Text {
 test "lines that change something play as they always have, seed for seed" {
   (cuts_short, pinned) = each((false, u32(1580875449)), (true, u32(3101562231)))
   var checksum = u32(0)
-  for seed in 0..200 {
-    var rng = random.new(seed), simulation = Simulation(host_names[..2 + seed % 4], seed)
+  for_each_run(Runs { count: 200 }, (edit run) => {
     for step in 0..80 {
-      action = any_action_or_mishap(edit rng, simulation, step, retires_hosts: true, drops: true)
-      if changes_nothing(simulation, action) { continue }
-      story = simulation.play(action, if cuts_short { any_max_deliveries(edit rng) } else { none })
+      action = run.any_action(step)
+      if changes_nothing(run.simulation, action) { continue }
+      story = if cuts_short { run.play_roughly(action) } else { run.simulation.play(action) }
       checksum = crc.crc32(checksum, events_in(story))
     }
-  }
+  })
 
   expect checksum == pinned
 }
 
 test "a line that changes nothing never changes the rest of a script" {
   var kinds_left_out = Set<Text>()
-  for seed in 0..300 {
-    var rng = random.new(seed), full = Simulation(host_names[..2 + seed % 4], seed)
-    var pruned = copy full
+  for_each_run(Runs { count: 300 }, (edit run) => {
+    var pruned = copy run.simulation
     for step in 0..80 {
       // Rough runs release only links that are held.
-      action = if rng.chance(0.05) {
+      action = if run.rng.chance(0.05) {
         Action.release(Link { from: ann, to: bo })
       } else {
-        any_action_or_mishap(edit rng, full, step, retires_hosts: true, drops: true)
+        run.any_action(step)
       }
 
-      if changes_nothing(full, action) {
-        _ = full.play(action)
+      if changes_nothing(run.simulation, action) {
+        _ = run.simulation.play(action)
         kinds_left_out.add(script.line_for(action, host_names).cut(' ').0)
       } else {
-        expect full.play(action) == pruned.play(action)
+        expect run.simulation.play(action) == pruned.play(action)
       }
     }
-  }
+  })
 
   // Each of the script's commands was left out somewhere.
   expect kinds_left_out.size == 9
@@ -458,33 +446,37 @@ fn holders_of(text: Str, simulation: Simulation) -> List<HostId> {
   simulation.cluster.hosts.filter(host => board_texts(host).has(text)).map(host => host.id)
 }
 
-test "the README's advice keeps a post on its author's disk until the author returns" {
-  var returned_count = 0
-  for seed in 0..1500 {
-    count = 2 + seed % 4
-    var rng = random.new(seed), simulation = Simulation(host_names[..count], seed)
-    author = rng.below(count)
-    var to_do = advice(author, count)
-    for step in 0..120 {
-      other =
-        any_action_or_mishap(edit rng, simulation, step, retires_hosts: seed < 1000, drops: true)
-      is_posted = not holders_of("secret", simulation).is_empty()
-      action = match other {
-        // Anything else may come between the steps. But the author doesn't return after posting,
-        // and its links stay held until they're dropped.
-        :on(ids) if is_posted and ids.has(author) => continue
-        :release(link) if link.from == author and to_do.has(:drop(link)) => continue
-        _ if not to_do.is_empty() and rng.chance(0.3) => to_do.remove(0)
-        else => other
-      }
-
-      _ = simulation.play(action, any_max_deliveries(edit rng))
-      expect holders_of("secret", simulation).all(id => id == author)
+// Follows the advice in the middle of a rough run, and then switches every host on.
+fn follow_advice(edit run: RoughRun) {
+  author = run.rng.below(run.host_count())
+  var to_do = advice(author, run.host_count())
+  for step in 0..120 {
+    other = run.any_action(step)
+    is_posted = not holders_of("secret", run.simulation).is_empty()
+    action = match other {
+      // Anything else may come between the steps. But the author doesn't return after posting, and
+      // its links stay held until they're dropped.
+      :on(ids) if is_posted and ids.has(author) => continue
+      :release(link) if link.from == author and to_do.has(:drop(link)) => continue
+      _ if not to_do.is_empty() and run.rng.chance(0.3) => to_do.remove(0)
+      else => other
     }
 
-    for link in simulation.held.keys() { _ = simulation.play(:release(link)) }
-    _ = simulation.play(:on(List.filled_by(count, id => id)))
-    if holders_of("secret", simulation).size > 1 { returned_count += 1 }
+    run.play_roughly(action)
+    expect holders_of("secret", run.simulation).all(id => id == author)
+  }
+
+  run.release_every_link()
+  _ = run.simulation.play(:on(List.filled_by(run.host_count(), id => id)))
+}
+
+test "the README's advice keeps a post on its author's disk until the author returns" {
+  var returned_count = 0
+  for runs in [Runs { count: 1000 }, Runs { count: 500, first_seed: 1000, mishaps: :drops }] {
+    for_each_run(runs, (edit run) => {
+      follow_advice(edit run)
+      if holders_of("secret", run.simulation).size > 1 { returned_count += 1 }
+    })
   }
 
   // The runs would show little if the post had been refused, or couldn't have spread.
