@@ -7,14 +7,24 @@ const survivor: [u8] = embed "../examples/survivor.txt"
 const combined: [u8] = embed "../examples/combined.txt"
 const latecomer: [u8] = embed "../examples/latecomer.txt"
 
-fn with_tool(scene: fn()) {
+pub fn with_tool(scene: fn()) {
   scenarios.run(main, autostart: false, files: [("lone", "hosts ann\nread ann\n")], scene)
 }
 
-fn story_of(input: [u8], seed: Int) -> Text {
+pub fn story_of(input: [u8], seed: Int) -> Text {
   result = run_command("run --seed {seed}", input: input.utf8_lossy())
   expect result.exit_code == 0 and result.stderr == ""
   result.stdout
+}
+
+// Plays the lines of the transcript that begin with `>`, and expects all of it on each seed.
+pub fn expect_transcript(hosts_line: Str, transcript: Str, last_seed: Int = 10) {
+  actions = transcript.lines().filter_map(line => line.strip_prefix("> ")).join("\n")
+  with_tool(() => {
+    for seed in 1..=last_seed {
+      expect story_of("{hosts_line}\n{actions}", seed) == "{transcript}\n"
+    }
+  })
 }
 
 test "the board stays closed until its last survivor returns" with scenarios {
@@ -172,16 +182,6 @@ test "both commands take the same names for hosts, and show them as written" wit
     if by_option.exit_code == 0 { expect by_option == by_script }
     expect not by_script.stdout.contains("\u{fffd}")
     if name is "boé" | "bo-" | "bo#" { expect by_option.exit_code == 0 }
-  })
-}
-
-// Plays the lines of the transcript that begin with `>`, and expects all of it on each seed.
-fn expect_transcript(hosts_line: Str, transcript: Str, last_seed: Int = 10) {
-  actions = transcript.lines().filter_map(line => line.strip_prefix("> ")).join("\n")
-  with_tool(() => {
-    for seed in 1..=last_seed {
-      expect story_of("{hosts_line}\n{actions}", seed) == "{transcript}\n"
-    }
   })
 }
 
@@ -431,185 +431,6 @@ test "a wait for every remaining host follows them as they come, go and are reti
   )
 }
 
-test "a post that's dropped after its host went off stays on that host's disk" with scenarios {
-  expect_transcript(
-    "hosts ann bo",
-    """
-      > post ann Welcome
-        ann acknowledges "Welcome", stored at ann and bo.
-      > hold ann bo
-      > post ann Anyone there?
-        ann waits for bo (on, but delayed) to store a post, or to be reported down.
-      > off ann bo
-        ann goes off, leaving 1 post unacknowledged.
-        bo goes off.
-        No host is available, so the board is closed.
-      > drop ann bo
-        Messages on their way from ann to bo are dropped.
-      > on bo
-        bo is back with 1 post. Its record lists ann and bo.
-        bo waits for ann (off), which might hold newer posts.
-      > release ann bo
-      > status
-        The board is closed, and has acknowledged 1 post.
-        ann: off, 2 posts, record lists ann and bo.
-        bo: returning, 1 post, record lists ann and bo.
-        bo waits for ann (off), which might hold newer posts.
-      > retire ann
-        ann is retired.
-        bo reopens the board with 1 post.
-          The records can't rule out ann, now retired, so every remaining host has answered.
-        bo records who is running: bo.
-      > read bo
-        1. [ann] Welcome
-      """,
-  )
-}
-
-test "a drop leaves the sender's other links alone" with scenarios {
-  expect_transcript(
-    "hosts ann bo cy",
-    """
-      > hold ann bo
-      > hold ann cy
-      > post ann Lights flickering
-        ann waits for bo (on, but delayed) and cy (on, but delayed) to store a post, or to be reported down.
-      > off ann bo cy
-        ann goes off, leaving 1 post unacknowledged.
-        bo goes off.
-        cy goes off.
-        No host is available, so the board is closed.
-      > drop ann bo
-        Messages on their way from ann to bo are dropped.
-      > on cy
-        cy is back with 0 posts. Its record lists ann, bo and cy.
-        cy waits for ann (off) and bo (off), which might hold newer posts.
-      > release ann cy
-        cy copies 1 missing post from ann.
-      > off cy
-        cy goes off.
-      > on bo
-        bo is back with 0 posts. Its record lists ann, bo and cy.
-        bo waits for ann (off) and cy (off), which might hold newer posts.
-      > release ann bo
-      > status
-        The board is closed, and has acknowledged 0 posts.
-        ann: off, 1 post, record lists ann, bo and cy.
-        bo: returning, 0 posts, record lists ann, bo and cy.
-        cy: off, 1 post, record lists ann, bo and cy.
-        bo waits for ann (off) and cy (off), which might hold newer posts.
-      """,
-  )
-}
-
-test "a drop works in one direction only" with scenarios {
-  expect_transcript(
-    "hosts ann bo",
-    """
-      > hold ann bo
-      > hold bo ann
-      > post ann From ann
-        ann waits for bo (on, but delayed) to store a post, or to be reported down.
-      > post bo From bo
-        bo waits for ann (on, but delayed) to store a post, or to be reported down.
-      > off ann bo
-        ann goes off, leaving 1 post unacknowledged.
-        bo goes off, leaving 1 post unacknowledged.
-        No host is available, so the board is closed.
-      > drop bo ann
-        Messages on their way from bo to ann are dropped.
-      > on ann
-        ann is back with 1 post. Its record lists ann and bo.
-        ann waits for bo (off), which might hold newer posts.
-      > release bo ann
-      > off ann
-        ann goes off.
-      > on bo
-        bo is back with 1 post. Its record lists ann and bo.
-        bo waits for ann (off), which might hold newer posts.
-      > release ann bo
-        bo copies 1 missing post from ann.
-      > status
-        The board is closed, and has acknowledged 0 posts.
-        ann: off, 1 post, record lists ann and bo.
-        bo: returning, 2 posts, record lists ann and bo.
-        bo waits for ann (off), which might hold newer posts.
-      """,
-  )
-}
-
-test "a link stays held after a drop, and what's sent afterwards arrives" with scenarios {
-  expect_transcript(
-    "hosts ann bo",
-    """
-      > hold ann bo
-      > drop ann bo
-        Messages on their way from ann to bo are dropped.
-      > drop ann bo
-        Messages on their way from ann to bo are dropped.
-      > post ann Sent afterwards
-        ann waits for bo (on, but delayed) to store a post, or to be reported down.
-      > release ann bo
-        ann acknowledges "Sent afterwards", stored at ann and bo.
-      > read bo
-        1. [ann] Sent afterwards
-      """,
-  )
-}
-
-test "a drop on a link that isn't held is refused" with scenarios {
-  expect_transcript(
-    "hosts ann bo",
-    """
-      > drop ann bo
-        Refused: the link from ann to bo isn't held.
-      > hold ann bo
-      > post ann Still on its way
-        ann waits for bo (on, but delayed) to store a post, or to be reported down.
-      > drop bo ann
-        Refused: the link from bo to ann isn't held.
-      > release ann bo
-        ann acknowledges "Still on its way", stored at ann and bo.
-      > drop ann bo
-        Refused: the link from ann to bo isn't held.
-      > read bo
-        1. [ann] Still on its way
-      """,
-  )
-}
-
-test "a drop takes a retired host" with scenarios {
-  expect_transcript(
-    "hosts ann bo cy",
-    """
-      > hold ann cy
-      > post ann Before cy left
-        ann acknowledges "Before cy left", stored at ann, bo and cy.
-      > retire cy
-        cy goes off.
-        cy is retired.
-        ann and bo record who is running: ann and bo.
-      > drop ann cy
-        Messages on their way from ann to cy are dropped.
-      > drop cy ann
-        Refused: the link from cy to ann isn't held.
-      > read bo
-        1. [ann] Before cy left
-      """,
-  )
-}
-
-test "a drop that doesn't name two different hosts plays nothing" with scenarios {
-  with_tool(() => {
-    expect run_command("run", input: "hosts ann bo\nhold ann bo\ndrop ann\n")
-      == CommandResult { exit_code: 2, stderr: "lastdown: line 3: expected: drop FROM TO\n" }
-    expect run_command("run", input: "hosts ann bo\ndrop ann ann\n") == CommandResult {
-      exit_code: 2,
-      stderr: "lastdown: line 2: a link joins two different hosts\n",
-    }
-  })
-}
-
 test "a wait that names no available host says where the board is open" with scenarios {
   expect_transcript(
     "hosts ann bo cy",
@@ -791,33 +612,6 @@ test "refused and needless lines don't change how a script ends" with scenarios 
   )
 }
 
-test "a post that's dropped between hosts that stay on arrives after the release" with scenarios {
-  expect_transcript(
-    "hosts ann bo",
-    """
-      > hold ann bo
-      > post ann Hi
-        ann waits for bo (on, but delayed) to store a post, or to be reported down.
-      > drop ann bo
-        Messages on their way from ann to bo are dropped.
-      > release ann bo
-        ann acknowledges "Hi", stored at ann and bo.
-      > read bo
-        1. [ann] Hi
-      """,
-  )
-}
-
-test "a post that's dropped while its author is on is sent again with the author's next news"
-    with scenarios {
-  with_tool(() => {
-    script =
-      "hosts ann bo cy; hold ann bo; hold ann cy; post ann Secret; drop ann bo; drop ann cy; "
-        + "off cy; off ann; release ann bo; release ann cy; read bo"
-    expect story_of(script.replace("; ", "\n"), each(1..=5)).ends_with("  1. [ann] Secret\n")
-  })
-}
-
 test "a wait counts the posts that are waiting, and names the hosts that hold up the oldest"
     with scenarios {
   expect_transcript(
@@ -843,42 +637,6 @@ test "a wait counts the posts that are waiting, and names the hosts that hold up
       > release cy ann
         ann acknowledges "Two", stored at ann, bo and cy.
         ann acknowledges "Three", stored at ann, bo and cy.
-      """,
-  )
-}
-
-test "a post stays on its author's disk if its links are held first and dropped last"
-    with scenarios {
-  expect_transcript(
-    "hosts ann bo cy",
-    """
-      > hold ann bo
-      > hold ann cy
-      > post ann Secret
-        ann waits for bo (on, but delayed) and cy (on, but delayed) to store a post, or to be reported down.
-      > off cy
-        cy goes off.
-        ann and bo record who is running: ann and bo.
-        ann waits for bo (on, but delayed) to store a post, or to be reported down.
-      > post ann Another
-        ann waits for bo (on, but delayed) to store the first of 2 posts, or to be reported down.
-      > off ann
-        ann goes off, leaving 2 posts unacknowledged.
-      > drop ann bo
-        Messages on their way from ann to bo are dropped.
-      > drop ann cy
-        Messages on their way from ann to cy are dropped.
-      > release ann bo
-        bo records who is running: bo.
-      > release ann cy
-      > on cy
-        cy is back with 0 posts. Its record lists ann, bo and cy.
-        cy is available again, with 0 posts.
-        bo and cy record who is running: bo and cy.
-      > read bo
-        There are no posts.
-      > read cy
-        There are no posts.
       """,
   )
 }

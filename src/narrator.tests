@@ -3,7 +3,7 @@
 import ./host { Phase }
 import ./packet { Link }
 import ./record { Record }
-import ./rough_runs { Mishaps, Runs, for_each_run }
+import ./tests/rough_runs { Mishaps, Runs, for_each_run }
 import ./simulation { Action, Simulation }
 import ./tests/helpers { after, ann, bo, cy, host_names, play_all }
 

@@ -1,7 +1,7 @@
 import crc
 import ./host { Host }
 import ./script
-import ./rough_runs { Mishaps, RoughRun, Runs, for_each_run }
+import ./tests/rough_runs { Mishaps, RoughRun, Runs, for_each_run }
 import ./tests/helpers { after, ann, bo, board_texts, cy, dee, host_names, play_all }
 
 test "the sole survivor reopens the board, and says why" {
@@ -319,63 +319,6 @@ test "a refused retirement switches nobody off, and is followed by the waits" {
   expect simulation.cluster.hosts == before
 }
 
-test "a post that's dropped between hosts that stay on is acknowledged after the release" {
-  link = each(Link { from: ann, to: bo }, Link { from: bo, to: ann })
-  var simulation = after([:off([cy, dee]), :hold(link), :post(ann, "hi")])
-  expect simulation.play(:drop(link)).lines().size == 1
-  expect simulation.play(:release(link)) == "  ann acknowledges \"hi\", stored at ann and bo.\n"
-}
-
-test "a post that's dropped before its host goes off stays on that host's disk" {
-  link = Link { from: ann, to: bo }
-  var simulation = after([:off([cy, dee]), :hold(link), :post(ann, "hi"), :drop(link), :off([ann])])
-  expect simulation.play(:release(link)) == "  bo records who is running: bo.\n"
-  expect board_texts(simulation.cluster.hosts[bo]).is_empty()
-}
-
-test "the board reopens after the hosts' greetings are dropped in both directions" {
-  links = [Link { from: ann, to: bo }, Link { from: bo, to: ann }]
-  var simulation = after([:off([cy, dee]), :off([ann, bo]), :hold(links[0]), :hold(links[1])])
-  play_all(edit simulation, [:on([ann, bo]), :drop(links[0]), :drop(links[1]), :release(links[0])])
-
-  expect not simulation.cluster.is_open()
-  expect simulation.play(:release(links[1])).contains(" reopens the board ")
-}
-
-test "a drop keeps the notice of a crash or a retirement" {
-  link = Link { from: ann, to: bo }
-  ending = each(Action.off([ann]), :retire([ann]))
-  var simulation = after([:off([cy, dee]), :hold(link), ending, :post(bo, "hi"), :drop(link)])
-  expect simulation.play(:release(link)).starts_with("  bo acknowledges \"hi\", stored at bo.\n")
-}
-
-fn reports_and_notices(simulation: Simulation) -> List<Packet> {
-  simulation.cluster.in_flight.filter(packet => packet.body is not :drop_notice(_))
-}
-
-test "a drop takes just the reports on its link, changes no host, and says one line" {
-  var dropped_count = 0
-  for_each_run(Runs { count: 300 }, (edit run) => {
-    for step in 0..60 {
-      action = run.any_action(step)
-      before = run.simulation
-      story = run.simulation.play(action)
-      :drop(link) = action else continue
-
-      kept = reports_and_notices(before).filter(
-        packet => packet.link != link or packet.body is not :report(_) or not before.held.has(link)
-      )
-      expect reports_and_notices(run.simulation) == kept
-      expect run.simulation.cluster.hosts == before.cluster.hosts
-      expect run.simulation.held == before.held
-      expect story.lines().size == 1 and story.contains("are dropped") == before.held.has(link)
-      dropped_count += reports_and_notices(before).size - kept.size
-    }
-  })
-
-  expect dropped_count > 100
-}
-
 // Whether the action leaves every host, link and message as it was.
 fn changes_nothing(simulation: Simulation, action: Action) -> Bool {
   var played = simulation
@@ -431,56 +374,6 @@ test "a line that changes nothing never changes the rest of a script" {
 
   // Each of the script's commands was left out somewhere.
   expect kinds_left_out.size == 9
-}
-
-// README.md's way to keep a post on its author's disk.
-fn advice(author: HostId, host_count: Size) -> List<Action> {
-  links =
-    List.filled_by(host_count, to => Link { from: author, to }).filter(link => link.to != author)
-  links.map(link => Action.hold(link))
-    + [Action.post(author, "secret"), :off([author])]
-    + links.map(link => Action.drop(link))
-}
-
-fn holders_of(text: Str, simulation: Simulation) -> List<HostId> {
-  simulation.cluster.hosts.filter(host => board_texts(host).has(text)).map(host => host.id)
-}
-
-// Follows the advice in the middle of a rough run, and then switches every host on.
-fn follow_advice(edit run: RoughRun) {
-  author = run.rng.below(run.host_count())
-  var to_do = advice(author, run.host_count())
-  for step in 0..120 {
-    other = run.any_action(step)
-    is_posted = not holders_of("secret", run.simulation).is_empty()
-    action = match other {
-      // Anything else may come between the steps. But the author doesn't return after posting, and
-      // its links stay held until they're dropped.
-      :on(ids) if is_posted and ids.has(author) => continue
-      :release(link) if link.from == author and to_do.has(:drop(link)) => continue
-      _ if not to_do.is_empty() and run.rng.chance(0.3) => to_do.remove(0)
-      else => other
-    }
-
-    run.play_roughly(action)
-    expect holders_of("secret", run.simulation).all(id => id == author)
-  }
-
-  run.release_every_link()
-  _ = run.simulation.play(:on(List.filled_by(run.host_count(), id => id)))
-}
-
-test "the README's advice keeps a post on its author's disk until the author returns" {
-  var returned_count = 0
-  for runs in [Runs { count: 1000 }, Runs { count: 500, first_seed: 1000, mishaps: :drops }] {
-    for_each_run(runs, (edit run) => {
-      follow_advice(edit run)
-      if holders_of("secret", run.simulation).size > 1 { returned_count += 1 }
-    })
-  }
-
-  // The runs would show little if the post had been refused, or couldn't have spread.
-  expect returned_count > 200
 }
 
 test "an acknowledgment counts a host that's off, but not one that's retired" {

@@ -4,10 +4,10 @@
 // Checksums of these runs are pinned, so a number that's drawn here can't be added, left out or
 // moved.
 import random
-import ./packet { Link }
-import ./record { HostId }
-import ./simulation { Action, Simulation }
-import ./tests/helpers { host_names }
+import ../packet { Link }
+import ../record { HostId }
+import ../simulation { Action, Simulation }
+import ./helpers { host_names }
 
 // What can go wrong in a run, besides outages and held links.
 pub table Mishaps | has_retirements: Bool | has_drops: Bool {
