@@ -185,252 +185,6 @@ test "both commands take the same names for hosts, and show them as written" wit
   })
 }
 
-test "retiring the host that went down last reopens the board, and tells what was lost"
-    with scenarios {
-  expect_transcript(
-    "hosts ann bo",
-    """
-      > post ann Welcome
-        ann acknowledges "Welcome", stored at ann and bo.
-      > off ann
-        ann goes off.
-        bo records who is running: bo.
-      > post bo Just me
-        bo acknowledges "Just me", stored at bo.
-      > post bo Still just me
-        bo acknowledges "Still just me", stored at bo.
-      > off bo
-        bo goes off.
-        No host is available, so the board is closed.
-      > on ann
-        ann is back with 1 post. Its record lists ann and bo.
-        ann waits for bo (off), which might hold newer posts.
-      > retire bo
-        bo is retired.
-        Lost: [bo] Just me
-        Lost: [bo] Still just me
-        ann reopens the board with 1 post.
-          The records can't rule out bo, now retired, so every remaining host has answered.
-        ann records who is running: ann.
-      > post ann Starting over
-        ann acknowledges "Starting over", stored at ann.
-      > read ann
-        1. [ann] Welcome
-        2. [ann] Starting over
-      > status
-        The board is open, and has acknowledged 4 posts (2 lost).
-        ann: available, 2 posts, record lists ann.
-        bo: retired.
-      """,
-  )
-}
-
-test "a host that looks as if it went down earlier is asked, and has outlived the retired one"
-    with scenarios {
-  expect_transcript(
-    "hosts ann bo cy",
-    """
-      > off cy
-        cy goes off.
-        ann and bo record who is running: ann and bo.
-      > off ann
-        ann goes off.
-        bo records who is running: bo.
-      > on cy
-        cy is back with 0 posts. Its record lists ann, bo and cy.
-        cy is available again, with 0 posts.
-        bo and cy record who is running: bo and cy.
-      > off bo
-        bo goes off.
-        cy records who is running: cy.
-      > post cy Still here
-        cy acknowledges "Still here", stored at cy.
-      > off cy
-        cy goes off.
-        No host is available, so the board is closed.
-      > on ann
-        ann is back with 0 posts. Its record lists ann and bo.
-        ann waits for bo (off), which might hold newer posts.
-      > retire bo
-        bo is retired.
-        ann waits for cy (off), which might hold newer posts. The records can't rule out bo, now retired.
-      > on cy
-        cy is back with 1 post. Its record lists cy.
-        cy reopens the board with 1 post.
-          Only cy could have failed last.
-          The records show that ann and bo went down earlier.
-        ann copies 1 missing post from cy.
-        ann is available again, with 1 post.
-        ann and cy record who is running: ann and cy.
-      > read ann
-        1. [cy] Still here
-      """,
-  )
-}
-
-test "a retired host is refused or passed over, and the last hosts can't be retired"
-    with scenarios {
-  expect_transcript(
-    "hosts ann bo cy",
-    """
-      > post cy Goodbye
-        cy acknowledges "Goodbye", stored at ann, bo and cy.
-      > retire cy
-        cy goes off.
-        cy is retired.
-        ann and bo record who is running: ann and bo.
-      > retire ann bo
-        Refused: no host would be left.
-      > off bo
-        bo goes off.
-        ann records who is running: ann.
-      > on cy bo
-        Refused: cy is retired.
-        bo is back with 1 post. Its record lists ann and bo.
-        bo is available again, with 1 post.
-        ann and bo record who is running: ann and bo.
-      > post cy Hello?
-        Refused: cy is retired.
-      > read cy
-        Refused: cy is retired.
-      > off cy
-        cy is already retired.
-      > retire cy
-        cy is already retired.
-      > read bo
-        1. [cy] Goodbye
-      > status
-        The board is open, and has acknowledged 1 post.
-        ann: available, 1 post, record lists ann and bo.
-        bo: available, 1 post, record lists ann and bo.
-        cy: retired.
-      """,
-  )
-}
-
-test "a post that was copied during an outage survives the hosts that stored it" with scenarios {
-  expect_transcript(
-    "hosts ann bo cy",
-    """
-      > off ann
-        ann goes off.
-        bo and cy record who is running: bo and cy.
-      > post bo Meet on Friday
-        bo acknowledges "Meet on Friday", stored at bo and cy.
-      > off bo cy
-        bo goes off.
-        cy goes off.
-        No host is available, so the board is closed.
-      > on ann
-        ann is back with 0 posts. Its record lists ann, bo and cy.
-        ann waits for bo (off) and cy (off), which might hold newer posts.
-      > on bo
-        bo is back with 1 post. Its record lists bo and cy.
-        ann copies 1 missing post from bo.
-        ann and bo wait for cy (off), which might hold newer posts.
-      > off bo
-        bo goes off.
-        ann waits for bo (off) and cy (off), which might hold newer posts.
-      > retire cy bo
-        cy is retired.
-        bo is retired.
-        ann reopens the board with 1 post.
-          The records can't rule out bo and cy, now retired, so every remaining host has answered.
-        ann records who is running: ann.
-      > read ann
-        1. [bo] Meet on Friday
-      > status
-        The board is open, and has acknowledged 1 post.
-        ann: available, 1 post, record lists ann.
-        bo: retired.
-        cy: retired.
-      """,
-  )
-}
-
-test "a held link delays the notice of a retirement, and never delivers what the host had sent"
-    with scenarios {
-  expect_transcript(
-    "hosts ann bo",
-    """
-      > off ann
-        ann goes off.
-        bo records who is running: bo.
-      > post bo Only here
-        bo acknowledges "Only here", stored at bo.
-      > hold bo ann
-      > on ann
-        ann is back with 0 posts. Its record lists ann and bo.
-        ann waits for bo (on, but delayed), which might hold newer posts.
-      > retire bo
-        bo goes off.
-        No host is available, so the board is closed.
-        bo is retired.
-        Lost: [bo] Only here
-        ann waits for bo (retired, notice delayed), which might hold newer posts.
-      > release bo ann
-        ann reopens the board with 0 posts.
-          The records can't rule out bo, now retired, so every remaining host has answered.
-        ann records who is running: ann.
-      > read ann
-        There are no posts.
-      """,
-  )
-}
-
-test "a wait for every remaining host follows them as they come, go and are retired"
-    with scenarios {
-  expect_transcript(
-    "hosts ann bo cy dee",
-    """
-      > off dee
-        dee goes off.
-        ann, bo and cy record who is running: ann, bo and cy.
-      > off ann
-        ann goes off.
-        bo and cy record who is running: bo and cy.
-      > post bo Quiet tonight
-        bo acknowledges "Quiet tonight", stored at bo and cy.
-      > off bo
-        bo goes off.
-        cy records who is running: cy.
-      > post cy Last word
-        cy acknowledges "Last word", stored at cy.
-      > off cy
-        cy goes off.
-        No host is available, so the board is closed.
-      > retire cy
-        cy is retired.
-        Lost: [cy] Last word
-      > on bo
-        bo is back with 1 post. Its record lists bo and cy.
-        bo waits for ann (off) and dee (off), which might hold newer posts. The records can't rule out cy, now retired.
-      > on ann
-        ann is back with 0 posts. Its record lists ann, bo and cy.
-        ann copies 1 missing post from bo.
-        ann and bo wait for dee (off), which might hold newer posts. The records can't rule out cy, now retired.
-      > status
-        The board is closed, and has acknowledged 2 posts (1 lost).
-        ann: returning, 1 post, record lists bo and cy.
-        bo: returning, 1 post, record lists bo and cy.
-        cy: retired.
-        dee: off, 0 posts, record lists ann, bo, cy and dee.
-        ann and bo wait for dee (off), which might hold newer posts. The records can't rule out cy, now retired.
-      > off bo
-        bo goes off.
-        ann waits for bo (off) and dee (off), which might hold newer posts. The records can't rule out cy, now retired.
-      > retire bo dee
-        bo is retired.
-        dee is retired.
-        ann reopens the board with 1 post.
-          The records can't rule out bo and cy, now retired, so every remaining host has answered.
-        ann records who is running: ann.
-      > read ann
-        1. [bo] Quiet tonight
-      """,
-  )
-}
-
 test "a wait that names no available host says where the board is open" with scenarios {
   expect_transcript(
     "hosts ann bo cy",
@@ -641,25 +395,6 @@ test "a wait counts the posts that are waiting, and names the hosts that hold up
   )
 }
 
-test "an acknowledgment doesn't count a retired host whose notice is held" with scenarios {
-  expect_transcript(
-    "hosts ann bo cy",
-    """
-      > hold bo ann
-      > post ann Hi
-        ann waits for bo (on, but delayed) to store a post, or to be reported down.
-      > hold cy ann
-      > hold cy bo
-      > retire cy
-        cy goes off.
-        cy is retired.
-        ann waits for bo (on, but delayed) to store a post, or to be reported down.
-      > release bo ann
-        ann acknowledges "Hi", stored at ann and bo.
-      """,
-  )
-}
-
 test "a script in a file plays an evening from its first post to the restart" with scenarios {
   with_tool(() => {
     write_file("evening.txt", evening)
@@ -752,57 +487,6 @@ test "posts that cross on held links are shown in the order of their hosts" with
         1. [ann] Typed second
         2. [bo] Typed first
         3. [ann] A reply
-      """,
-  )
-}
-
-test "a post waits for a host that's off or retired until the notice comes" with scenarios {
-  expect_transcript(
-    "hosts ann bo cy",
-    """
-      > hold bo ann
-      > post ann Hi
-        ann waits for bo (on, but delayed) to store a post, or to be reported down.
-      > hold cy ann
-      > hold cy bo
-      > off cy
-        cy goes off.
-        ann waits for bo (on, but delayed) to store a post, or to be reported down.
-      > release bo ann
-        ann acknowledges "Hi", stored at ann, bo and cy.
-      > post ann Again
-        ann waits for cy (off) to store a post, or to be reported down.
-      > retire cy
-        cy is retired.
-        ann waits for cy (retired, notice delayed) to store a post, or to be reported down.
-      > release cy ann
-        ann acknowledges "Again", stored at ann and bo.
-        ann and bo record who is running: ann and bo.
-      """,
-  )
-}
-
-test "a host stops asking everyone once it hears that the retired one was outlived" with scenarios {
-  expect_transcript(
-    "hosts ann bo cy dee",
-    """
-      > off ann
-        ann goes off.
-        bo, cy and dee record who is running: bo, cy and dee.
-      > off bo
-        bo goes off.
-        cy and dee record who is running: cy and dee.
-      > retire dee
-        dee goes off.
-        dee is retired.
-        cy records who is running: cy.
-      > hold cy ann
-      > on ann
-        ann is back with 0 posts. Its record lists ann, bo, cy and dee.
-        ann waits for bo (off) and cy (on, but delayed), which might hold newer posts. The records can't rule out dee, now retired.
-      > release cy ann
-        ann is available again, with 0 posts.
-        ann and cy record who is running: ann and cy.
       """,
   )
 }

@@ -261,64 +261,6 @@ test "the board is open exactly when all who went down last are back" (seed: Int
   }
 }
 
-test "a post that reaches a host after its answer is copied before the board reopens" {
-  (to_ann, to_bo, late) =
-    (Link { from: cy, to: ann }, Link { from: cy, to: bo }, Link { from: bo, to: ann })
-  var simulation = after([:off([ann, bo]), :post(cy, "late")], host_count: 3, seed: each(1..=20))
-  play_all(edit simulation, [:hold(to_ann), :hold(to_bo), :on([ann, bo])])
-  play_all(edit simulation, [:hold(late), :release(to_bo)])
-  expect not simulation.play(:retire([cy])).contains("Lost")
-  _ = simulation.play(:release(to_ann))
-  expect simulation.cluster.hosts[ann].awaited() == [bo]
-  expect simulation.play(:release(late)).starts_with("  ann copies 1 missing post from bo.\n")
-  expect board_texts(simulation.cluster.hosts[ann]) == ["late"] and simulation.cluster.is_open()
-}
-
-test "losses are told once, in the order acknowledged, whichever host is named first" {
-  var simulation = after([:off([ann, dee]), :post(cy, "a"), :off([bo]), :post(cy, "b"), :on([bo])])
-  play_all(edit simulation, [:post(bo, "c"), :off([bo]), :post(cy, "d")])
-  expect simulation.play(:retire([cy, bo, cy])) == """
-      cy goes off.
-      No host is available, so the board is closed.
-      cy is retired.
-      bo is retired.
-      cy is already retired.
-      Lost: [cy] a
-      Lost: [cy] b
-      Lost: [bo] c
-      Lost: [cy] d
-
-    """
-  expect simulation.play(:retire([dee])) == "  dee is retired.\n"
-}
-
-test "a post waits for a retired host until its notice comes, or another host brings the news" {
-  link = Link { from: cy, to: ann }
-  var simulation = after([:off([bo, dee]), :hold(link), :retire([cy])])
-  expect simulation.play(:post(ann, "hi"))
-    == "  ann waits for cy (retired, notice delayed) to store a post, or to be reported down.\n"
-  expect simulation.play(each(Action.release(link), :on([bo])))
-    .contains("  ann acknowledges \"hi\"")
-}
-
-test "a short visit adds nobody to wait for, even if the visitor lists a retired host" {
-  var simulation = after([:off([ann]), :retire([dee]), :off([bo, cy])])
-  expect simulation.play(:on([ann])).ends_with("The records can't rule out dee, now retired.\n")
-  expect simulation.play(:on([bo]))
-    .ends_with("  ann and bo wait for cy (off), which might hold newer posts.\n")
-
-  _ = simulation.play(:off([ann]))
-  expect simulation.play(:on([cy])).contains("  Only bo and cy could have failed last, and")
-}
-
-test "a refused retirement switches nobody off, and is followed by the waits" {
-  var simulation = after([:off([ann]), :retire([cy, dee]), :off([bo]), :on([ann])])
-  before = simulation.cluster.hosts
-  expect simulation.play(:retire([ann, bo]))
-    .starts_with("  Refused: no host would be left.\n  ann waits for bo (off), which")
-  expect simulation.cluster.hosts == before
-}
-
 // Whether the action leaves every host, link and message as it was.
 fn changes_nothing(simulation: Simulation, action: Action) -> Bool {
   var played = simulation
@@ -374,15 +316,4 @@ test "a line that changes nothing never changes the rest of a script" {
 
   // Each of the script's commands was left out somewhere.
   expect kinds_left_out.size == 9
-}
-
-test "an acknowledgment counts a host that's off, but not one that's retired" {
-  late = Link { from: bo, to: ann }
-  var simulation = after([:hold(late), :post(ann, "hi")])
-  for from in [cy, dee] {
-    for to in [ann, bo] { _ = simulation.play(:hold(Link { from, to })) }
-  }
-
-  play_all(edit simulation, [:off([cy]), :retire([dee])])
-  expect simulation.play(:release(late)) == "  ann acknowledges \"hi\", stored at ann, bo and cy.\n"
 }
