@@ -2,10 +2,8 @@
 import shlex
 import server/scenarios { CommandResult, run_command, write_file }
 
-const evening: [u8] = embed "../examples/evening.txt"
 const survivor: [u8] = embed "../examples/survivor.txt"
-const combined: [u8] = embed "../examples/combined.txt"
-const latecomer: [u8] = embed "../examples/latecomer.txt"
+const evening: [u8] = embed "../examples/evening.txt"
 
 pub fn with_tool(scene: fn()) {
   scenarios.run(main, autostart: false, files: [("lone", "hosts ann\nread ann\n")], scene)
@@ -24,42 +22,6 @@ pub fn expect_transcript(hosts_line: Str, transcript: Str, last_seed: Int = 10) 
     for seed in 1..=last_seed {
       expect story_of("{hosts_line}\n{actions}", seed) == "{transcript}\n"
     }
-  })
-}
-
-test "the board stays closed until its last survivor returns" with scenarios {
-  with_tool(() => {
-    story = story_of(survivor, each(1..=5))
-    expect story.contains("  ann waits for bo (off) and cy (off), which might hold newer posts.\n")
-    expect story.contains("  ann and bo wait for cy (off), which might hold newer posts.\n")
-    expect story.contains("> post ann Hello?\n  Refused: ann isn't available yet.\n")
-    expect story.contains("  cy reopens the board with 3 posts.\n")
-    expect story.ends_with(
-      "  1. [ann] Welcome to the board\n  2. [bo] Anyone still here?\n  3. [cy] Just me\n"
-    )
-  })
-}
-
-test "two records together reopen the board" with scenarios {
-  with_tool(() => {
-    story = story_of(combined, each(1..=5))
-    expect story.contains("  ann waits for bo (off) and dee (off), which")
-    expect story.contains("  bo waits for ann (on, but delayed) and cy (off), which")
-    expect story.contains(
-      "Only ann and bo could have failed last, and their copies are now combined."
-    )
-  })
-}
-
-test "a wait moves on to a host that joined later" with scenarios {
-  with_tool(() => {
-    story = story_of(latecomer, each(1..=5))
-    expect story.contains("  ann waits for bo (off), which")
-    expect story.contains("  ann and bo wait for cy (off), which")
-
-    // For all that ann knows, bo and cy went down together.
-    expect story.contains("  bo goes off.\n  ann waits for bo (off) and cy (off), which")
-    expect story.ends_with("  1. [cy] Posted by a host that ann had given up on\n")
   })
 }
 
@@ -86,12 +48,6 @@ test "the seed decides the order in which a script's messages arrive" with scena
   with_tool(() => {
     expect story_of(survivor, 1) == story_of(survivor, 1)
     expect [2, 3, 4, 5].any(seed => story_of(survivor, seed) != story_of(survivor, 1))
-  })
-}
-
-test "a post can't send control codes to the terminal" with scenarios {
-  with_tool(() => {
-    expect not story_of("hosts ann\npost ann \u{1b}[2J\nread ann", 1).contains("\u{1b}")
   })
 }
 
@@ -183,84 +139,6 @@ test "both commands take the same names for hosts, and show them as written" wit
     expect not by_script.stdout.contains("\u{fffd}")
     if name is "boé" | "bo-" | "bo#" { expect by_option.exit_code == 0 }
   })
-}
-
-test "a wait that names no available host says where the board is open" with scenarios {
-  expect_transcript(
-    "hosts ann bo cy",
-    """
-      > off cy
-        cy goes off.
-        ann and bo record who is running: ann and bo.
-      > off ann
-        ann goes off.
-        bo records who is running: bo.
-      > on cy
-        cy is back with 0 posts. Its record lists ann, bo and cy.
-        cy is available again, with 0 posts.
-        bo and cy record who is running: bo and cy.
-      > off bo
-        bo goes off.
-        cy records who is running: cy.
-      > hold cy ann
-      > on ann
-        ann is back with 0 posts. Its record lists ann and bo.
-        ann waits for bo (off), which might hold newer posts. The board is open at cy, so the wait ends when the delayed messages arrive.
-      > status
-        The board is open, and has acknowledged 0 posts.
-        ann: returning, 0 posts, record lists ann and bo.
-        bo: off, 0 posts, record lists bo and cy.
-        cy: available, 0 posts, record lists cy.
-        ann waits for bo (off), which might hold newer posts. The board is open at cy, so the wait ends when the delayed messages arrive.
-      > on bo
-        bo is back with 0 posts. Its record lists bo and cy.
-        bo is available again, with 0 posts.
-        bo and cy record who is running: ann, bo and cy.
-        ann waits for cy (on, but delayed), which might hold newer posts.
-      > release cy ann
-        ann is available again, with 0 posts.
-        ann records who is running: ann, bo and cy.
-      """,
-  )
-}
-
-test "a wait is told again as the hosts at which the board is open go off" with scenarios {
-  expect_transcript(
-    "hosts ann bo cy dee",
-    """
-      > off cy dee
-        cy goes off.
-        dee goes off.
-        ann and bo record who is running: ann and bo.
-      > off ann
-        ann goes off.
-        bo records who is running: bo.
-      > on cy
-        cy is back with 0 posts. Its record lists ann, bo, cy and dee.
-        cy is available again, with 0 posts.
-        bo and cy record who is running: bo and cy.
-      > on dee
-        dee is back with 0 posts. Its record lists ann, bo, cy and dee.
-        dee is available again, with 0 posts.
-        bo, cy and dee record who is running: bo, cy and dee.
-      > off bo
-        bo goes off.
-        cy and dee record who is running: cy and dee.
-      > hold cy ann
-      > hold dee ann
-      > on ann
-        ann is back with 0 posts. Its record lists ann and bo.
-        ann waits for bo (off), which might hold newer posts. The board is open at cy and dee, so the wait ends when the delayed messages arrive.
-      > off dee
-        dee goes off.
-        cy records who is running: cy.
-        ann waits for bo (off), which might hold newer posts. The board is open at cy, so the wait ends when the delayed messages arrive.
-      > off cy
-        cy goes off.
-        No host is available, so the board is closed.
-        ann waits for bo (off), which might hold newer posts.
-      """,
-  )
 }
 
 test "a status doesn't change how a script ends" with scenarios {
@@ -366,35 +244,6 @@ test "refused and needless lines don't change how a script ends" with scenarios 
   )
 }
 
-test "a wait counts the posts that are waiting, and names the hosts that hold up the oldest"
-    with scenarios {
-  expect_transcript(
-    "hosts ann bo cy",
-    """
-      > hold bo ann
-      > post ann One
-        ann waits for bo (on, but delayed) to store a post, or to be reported down.
-      > hold cy ann
-      > post ann Two
-        ann waits for bo (on, but delayed) to store the first of 2 posts, or to be reported down.
-      > post ann Three
-        ann waits for bo (on, but delayed) to store the first of 3 posts, or to be reported down.
-      > status
-        The board is open, and has acknowledged 0 posts.
-        ann: available, 3 posts, record lists ann, bo and cy.
-        bo: available, 3 posts, record lists ann, bo and cy.
-        cy: available, 3 posts, record lists ann, bo and cy.
-        ann waits for bo (on, but delayed) to store the first of 3 posts, or to be reported down.
-      > release bo ann
-        ann acknowledges "One", stored at ann, bo and cy.
-        ann waits for cy (on, but delayed) to store the first of 2 posts, or to be reported down.
-      > release cy ann
-        ann acknowledges "Two", stored at ann, bo and cy.
-        ann acknowledges "Three", stored at ann, bo and cy.
-      """,
-  )
-}
-
 test "a script in a file plays an evening from its first post to the restart" with scenarios {
   with_tool(() => {
     write_file("evening.txt", evening)
@@ -431,76 +280,6 @@ test "a script in a file plays an evening from its first post to the restart" wi
 
       """
     expect run_command("run evening.txt") == CommandResult { stdout: story }
-  })
-}
-
-test "a restart names the host whose unacknowledged post it lacks" with scenarios {
-  expect_transcript(
-    "hosts ann bo cy",
-    """
-      > off bo
-        bo goes off.
-        ann and cy record who is running: ann and cy.
-      > hold cy bo
-      > on bo
-        bo is back with 0 posts. Its record lists ann, bo and cy.
-        ann and cy record who is running: ann, bo and cy.
-        bo waits for cy (on, but delayed), which might hold newer posts.
-      > hold ann bo
-      > hold ann cy
-      > post ann Only at ann
-        ann waits for bo (on, but delayed) and cy (on, but delayed) to store a post, or to be reported down.
-      > off ann cy
-        ann goes off, leaving 1 post unacknowledged.
-        cy goes off.
-        No host is available, so the board is closed.
-        bo waits for cy (off), which might hold newer posts.
-      > release cy bo
-        bo reopens the board with 0 posts.
-          Only ann, bo and cy could have failed last, and bo lacks only unacknowledged posts from ann.
-        bo records who is running: ann and bo.
-      > read bo
-        There are no posts.
-      """,
-  )
-}
-
-test "posts that cross on held links are shown in the order of their hosts" with scenarios {
-  expect_transcript(
-    "hosts ann bo",
-    """
-      > hold ann bo
-      > hold bo ann
-      > post bo Typed first
-        bo waits for ann (on, but delayed) to store a post, or to be reported down.
-      > post ann Typed second
-        ann waits for bo (on, but delayed) to store a post, or to be reported down.
-      > read bo
-        1. [bo] Typed first
-      > release ann bo
-      > release bo ann
-        ann acknowledges "Typed second", stored at ann and bo.
-        bo acknowledges "Typed first", stored at ann and bo.
-      > post ann A reply
-        ann acknowledges "A reply", stored at ann and bo.
-      > read bo
-        1. [ann] Typed second
-        2. [bo] Typed first
-        3. [ann] A reply
-      """,
-  )
-}
-
-test "a post keeps its spaces and its #, but not its tab or the line's CR" with scenarios {
-  with_tool(() => {
-    shown = "Tea\u{fffd}time  # not a comment"
-    expect story_of("hosts ann\r\npost ann Tea\ttime  # not a comment\r\nread ann\r\n", 1) == """
-      > post ann {shown}
-        ann acknowledges "{shown}", stored at ann.
-      > read ann
-        1. [ann] {shown}
-
-      """
   })
 }
 

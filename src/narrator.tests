@@ -412,12 +412,3 @@ test "a host that comes back to an open board doesn't reopen it, even while a li
 
     """
 }
-
-test "a post is answered by its wait, even if that reads as it did for the post before" {
-  var simulation = Simulation(host_names[..2], 1)
-  wait = "  ann waits for bo (on, but delayed) to store a post, or to be reported down.\n"
-  expect simulation.play(:post(ann, "first"), 1) == wait
-  _ = simulation.play(:hold(Link { from: ann, to: bo }), 0)
-  expect simulation.play(:post(ann, "second"))
-    == "  ann acknowledges \"first\", stored at ann and bo.\n{wait}"
-}

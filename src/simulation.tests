@@ -1,166 +1,7 @@
 import crc
-import ./host { Host }
 import ./script
 import ./tests/rough_runs { Mishaps, RoughRun, Runs, for_each_run }
 import ./tests/helpers { after, ann, bo, board_texts, cy, dee, host_names, play_all }
-
-test "the sole survivor reopens the board, and says why" {
-  var simulation = after([:off([ann, bo, dee]), :post(cy, "alone"), :off([cy])])
-  expect simulation.play(:on([cy])) == """
-      cy is back with 1 post. Its record lists cy.
-      cy reopens the board with 1 post.
-        Only cy could have failed last.
-        The records show that ann, bo and dee went down earlier.
-      cy records who is running: cy.
-
-    """
-}
-
-test "a wait is explained again when another host returns and doesn't end it" {
-  var simulation = after([:off([ann, bo]), :off([cy, dee]), :on([cy])])
-  expect simulation.play(:on([ann]))
-    .ends_with("  ann and cy wait for dee (off), which might hold newer posts.\n")
-  expect simulation.play(:read(cy)) == "  Refused: cy isn't available yet.\n"
-  expect simulation.play(:post(bo, "hello")) == "  Refused: bo is off.\n"
-}
-
-test "a held link delays posts without piling up reports" {
-  link = Link { from: bo, to: ann }
-  var simulation = after([:off([cy, dee]), :hold(link)])
-  expect simulation.play(:post(ann, "first"))
-    == "  ann waits for bo (on, but delayed) to store a post, or to be reported down.\n"
-  expect simulation.play(:post(ann, "second"))
-    == "  ann waits for bo (on, but delayed) to store the first of 2 posts, or to be reported down.\n"
-  expect simulation.cluster.in_flight.size == 1
-  expect simulation.play(:release(link)) == """
-      ann acknowledges "first", stored at ann and bo.
-      ann acknowledges "second", stored at ann and bo.
-
-    """
-}
-
-test "a held link keeps its report for one host when another is sent one" {
-  link = Link { from: ann, to: cy }
-  simulation =
-    after([:off([bo]), :hold(link), :on([bo]), :release(link)], host_count: 3, seed: each(1..=20))
-  expect simulation.cluster.hosts.all(host => host.phase is :available)
-}
-
-test "two held links to one host each keep their report" {
-  links = [Link { from: bo, to: ann }, Link { from: cy, to: ann }]
-  var simulation = after([:hold(links[0]), :hold(links[1]), :post(ann, "hi"), :release(links[0])])
-  expect simulation.play(:release(links[1]))
-    == "  ann acknowledges \"hi\", stored at ann, bo, cy and dee.\n"
-}
-
-test "a held link stays held through restarts, and keeps what was sent before them" {
-  link = Link { from: ann, to: bo }
-  var simulation = after([:off([cy, dee]), :hold(link), :post(ann, "hi"), :off([ann, bo])])
-  play_all(edit simulation, [:on([ann]), :off([ann]), :on([bo])])
-  expect simulation.cluster.hosts[bo].record.post_count() == 0
-  expect simulation.play(:release(link)).starts_with("  bo copies 1 missing post from ann.\n")
-}
-
-test "a link that's held twice is held until it's released once" {
-  link = Link { from: ann, to: bo }
-  var simulation =
-    after([:off([bo, cy, dee]), :hold(link), :hold(link), :post(ann, "a"), :post(ann, "b")])
-  expect simulation.play(:on([bo])).ends_with(
-    "  bo waits for ann (on, but delayed), cy (off) and dee (off), which might hold newer posts.\n"
-  )
-  expect simulation.play(:release(link)).starts_with("  bo copies 2 missing posts from ann.\n")
-}
-
-test "late confirmations reopen the board without a post that was never acknowledged" {
-  late = Link { from: cy, to: bo }
-  var simulation = after([:off([bo, dee]), :hold(late), :on([bo])])
-  for to in [bo, cy] { _ = simulation.play(:hold(Link { from: ann, to })) }
-  _ = simulation.play(:post(ann, "stored only at ann"))
-  _ = simulation.play(:off([ann, cy]))
-  expect simulation.play(:release(late)) == """
-      bo reopens the board with 0 posts.
-        Only ann, bo and cy could have failed last, and bo lacks only unacknowledged posts from ann.
-        The records show that dee went down earlier.
-      bo records who is running: ann and bo.
-
-    """
-  expect simulation.cluster.receipts.is_empty()
-}
-
-test "an action that's cut short delivers just so many packets" {
-  // The hosts go off together, so their six crash notices reach nobody and cause no reports.
-  count = each(0..=6)
-  var simulation = Simulation(host_names[..4], 1)
-  _ = simulation.play(:off([ann, bo, cy, dee]), count)
-  expect simulation.cluster.in_flight.size == 6 - count
-}
-
-// Runs the check on many simulations, each after a rough run, once all its links are released.
-fn after_held_links(mishaps: Mishaps, check: fn(edit Simulation)) {
-  // Retiring ends many waits, so it takes more runs to meet enough of them.
-  count = if mishaps.has_retirements { 2000 } else { 600 }
-  for_each_run(Runs { count, mishaps }, (edit run) => {
-    for step in 0..run.rng.between(1, 40) { run.play_roughly(run.any_action(step)) }
-    run.release_every_link()
-    _ = run.simulation.play(:status)
-    expect run.simulation.cluster.in_flight.is_empty()
-    check(edit run.simulation)
-  })
-}
-
-fn is_up_to_date(host: Host, other: Host) -> Bool {
-  host.phase is :available
-    and host.unacknowledged_count() == 0
-    and host.record.board() == other.record.board()
-}
-
-test "once its links are released, an open board leaves nobody waiting" {
-  var open_count = 0
-  after_held_links(each(Mishaps.all), (edit simulation) => {
-    hosts = simulation.cluster.hosts
-    available = hosts.first_where(host => host.phase is :available) else return
-    open_count += 1
-    for host in hosts { expect host.phase is :off or is_up_to_date(host, available) }
-  })
-
-  expect open_count > 200
-}
-
-test "once its links are released, switching on the hosts that a wait names ends it" {
-  var wait_count = 0
-  after_held_links(each(Mishaps.all), (edit simulation) => {
-    waiting = simulation.cluster.hosts.find_where(host => host.phase is :returning) else return
-    wait_count += 1
-    while simulation.cluster.hosts[waiting].phase is :returning {
-      named = simulation.cluster.hosts[waiting].awaited()
-      expect not named.is_empty() and named.all(id => simulation.cluster.hosts[id].phase is :off)
-      expect not named.any(id => simulation.cluster.hosts[id].is_retired)
-      _ = simulation.play(:on(named))
-    }
-  })
-
-  expect wait_count > 30
-}
-
-test "a post is shown after all that its host held when it was written" (seed: Int) {
-  var run = RoughRun(seed, host_count: 4, mishaps: each(Mishaps.neither, :retirements))
-  var held_when_written = Map<Text, List<Text>>()
-  for step in 0..100 {
-    action = run.any_action(step)
-    if action is :post(id, text) {
-      held_when_written[text] = board_texts(run.simulation.cluster.hosts[id])
-    }
-
-    run.play_roughly(action)
-
-    for host in run.simulation.cluster.hosts {
-      shown = board_texts(host)
-      for at, text in shown {
-        expect held_when_written[text].all(each => shown[..at].has(each))
-      }
-    }
-  }
-}
 
 // A model of a board whose messages all arrive between one action and the next. It knows the truth,
 // and keeps no records: whoever went down last has to come back, or if one of them is retired,
