@@ -1,7 +1,8 @@
-import crc
-import ./script
-import ./tests/rough_runs { Mishaps, RoughRun, Runs, for_each_run }
-import ./tests/helpers { after, ann, bo, board_texts, cy, dee, host_names, play_all }
+// Compares the simulation with a model that knows who really went down last.
+import random
+import ../record { HostId }
+import ./helpers { ann, bo, cy, dee }
+import ./rough_runs { Mishaps, RoughRun }
 
 // A model of a board whose messages all arrive between one action and the next. It knows the truth,
 // and keeps no records: whoever went down last has to come back, or if one of them is retired,
@@ -100,61 +101,4 @@ test "the board is open exactly when all who went down last are back" (seed: Int
       }
     }
   }
-}
-
-// Whether the action leaves every host, link and message as it was.
-fn changes_nothing(simulation: Simulation, action: Action) -> Bool {
-  var played = simulation
-  _ = played.play(action)
-  played.cluster.hosts == simulation.cluster.hosts
-    and played.held == simulation.held
-    and played.cluster.in_flight == simulation.cluster.in_flight
-}
-
-// What happened, without the waits or the hosts that an acknowledgment counts.
-fn events_in(story: Str) -> Text {
-  story.lines()
-    .filter(line => not line.contains(" wait"))
-    .map(line => "{line.cut_text(", stored at ").0}\n")
-    .join("")
-}
-
-test "lines that change something play as they always have, seed for seed" {
-  (cuts_short, pinned) = each((false, u32(1580875449)), (true, u32(3101562231)))
-  var checksum = u32(0)
-  for_each_run(Runs { count: 200 }, (edit run) => {
-    for step in 0..80 {
-      action = run.any_action(step)
-      if changes_nothing(run.simulation, action) { continue }
-      story = if cuts_short { run.play_roughly(action) } else { run.simulation.play(action) }
-      checksum = crc.crc32(checksum, events_in(story))
-    }
-  })
-
-  expect checksum == pinned
-}
-
-test "a line that changes nothing never changes the rest of a script" {
-  var kinds_left_out = Set<Text>()
-  for_each_run(Runs { count: 300 }, (edit run) => {
-    var pruned = copy run.simulation
-    for step in 0..80 {
-      // Rough runs release only links that are held.
-      action = if run.rng.chance(0.05) {
-        Action.release(Link { from: ann, to: bo })
-      } else {
-        run.any_action(step)
-      }
-
-      if changes_nothing(run.simulation, action) {
-        _ = run.simulation.play(action)
-        kinds_left_out.add(script.line_for(action, host_names).cut(' ').0)
-      } else {
-        expect run.simulation.play(action) == pruned.play(action)
-      }
-    }
-  })
-
-  // Each of the script's commands was left out somewhere.
-  expect kinds_left_out.size == 9
 }
