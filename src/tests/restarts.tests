@@ -1,8 +1,9 @@
-// Reopening the board after an outage, and the reasons that are given.
+// Outages and returns: when the board closes and reopens, and the reasons that are given.
 import server/scenarios
 import ../main { expect_transcript, story_of, with_tool }
 import ../packet { Link }
-import ./helpers { after, ann, bo, cy, dee }
+import ../simulation { Action, Simulation }
+import ./helpers { after, ann, bo, cy, dee, host_names, play_all }
 
 const survivor: [u8] = embed "../../examples/survivor.txt"
 const combined: [u8] = embed "../../examples/combined.txt"
@@ -88,4 +89,49 @@ test "a restart names the host whose unacknowledged post it lacks" with scenario
         There are no posts.
       """,
   )
+}
+
+test "an outage is told in full, with its unacknowledged post" {
+  link = Link { from: ann, to: bo }
+  var simulation = Simulation(host_names[..3], 1)
+  actions: List<Action> = [
+    :off([cy]),
+    :hold(link),
+    :post(ann, "hi"),
+    :status,
+    :off([ann, bo, cy]),
+    :status,
+  ]
+  expect play_all(edit simulation, actions) == """
+      cy goes off.
+      ann and bo record who is running: ann and bo.
+      ann waits for bo (on, but delayed) to store a post, or to be reported down.
+      The board is open, and has acknowledged 0 posts.
+      ann: available, 1 post, record lists ann and bo.
+      bo: available, 0 posts, record lists ann and bo.
+      cy: off, 0 posts, record lists ann, bo and cy.
+      ann waits for bo (on, but delayed) to store a post, or to be reported down.
+      ann goes off, leaving 1 post unacknowledged.
+      bo goes off.
+      cy is already off.
+      No host is available, so the board is closed.
+      The board is closed, and has acknowledged 0 posts.
+      ann: off, 1 post, record lists ann and bo.
+      bo: off, 0 posts, record lists ann and bo.
+      cy: off, 0 posts, record lists ann, bo and cy.
+
+    """
+}
+
+test "a host that comes back to an open board doesn't reopen it, even while a link is held" {
+  link = Link { from: cy, to: ann }
+  var simulation = after([:off([bo, cy]), :post(ann, "hi"), :hold(link)], host_count: 3)
+  expect simulation.play(:on([bo, ann])) == """
+      bo is back with 0 posts. Its record lists ann, bo and cy.
+      ann is already on.
+      bo copies 1 missing post from ann.
+      bo is available again, with 1 post.
+      ann and bo record who is running: ann and bo.
+
+    """
 }

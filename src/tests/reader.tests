@@ -1,11 +1,12 @@
 // Plays rough runs to a reader, who has only the explanations to go by. Each sentence has to be
 // true when it's said, and after each action the reader has to know how things really stand.
-import ./host { Phase }
-import ./packet { Link }
-import ./record { Record }
-import ./tests/rough_runs { Mishaps, Runs, for_each_run }
-import ./simulation { Action, Simulation }
-import ./tests/helpers { after, ann, bo, cy, host_names, play_all }
+import ../cluster { Cluster }
+import ../host { Host, Phase }
+import ../packet { Link }
+import ../record { HostId, Record }
+import ../simulation { Action, Simulation }
+import ./helpers { host_names }
+import ./rough_runs { Mishaps, Runs, for_each_run }
 
 // A line with its particulars taken out. `bo copies 2 missing posts from cy.` has the form
 // `H copies N missing post from H`. Punctuation and plurals are left to the tests of whole stories.
@@ -366,49 +367,4 @@ test "every explanation is true when hosts post and go off in the middle of a re
 
   // The runs would show little if no restart left out a post.
   expect left_out_count > 10
-}
-
-test "an outage is told in full, with its unacknowledged post" {
-  link = Link { from: ann, to: bo }
-  var simulation = Simulation(host_names[..3], 1)
-  actions: List<Action> = [
-    :off([cy]),
-    :hold(link),
-    :post(ann, "hi"),
-    :status,
-    :off([ann, bo, cy]),
-    :status,
-  ]
-  expect play_all(edit simulation, actions) == """
-      cy goes off.
-      ann and bo record who is running: ann and bo.
-      ann waits for bo (on, but delayed) to store a post, or to be reported down.
-      The board is open, and has acknowledged 0 posts.
-      ann: available, 1 post, record lists ann and bo.
-      bo: available, 0 posts, record lists ann and bo.
-      cy: off, 0 posts, record lists ann, bo and cy.
-      ann waits for bo (on, but delayed) to store a post, or to be reported down.
-      ann goes off, leaving 1 post unacknowledged.
-      bo goes off.
-      cy is already off.
-      No host is available, so the board is closed.
-      The board is closed, and has acknowledged 0 posts.
-      ann: off, 1 post, record lists ann and bo.
-      bo: off, 0 posts, record lists ann and bo.
-      cy: off, 0 posts, record lists ann, bo and cy.
-
-    """
-}
-
-test "a host that comes back to an open board doesn't reopen it, even while a link is held" {
-  link = Link { from: cy, to: ann }
-  var simulation = after([:off([bo, cy]), :post(ann, "hi"), :hold(link)], host_count: 3)
-  expect simulation.play(:on([bo, ann])) == """
-      bo is back with 0 posts. Its record lists ann, bo and cy.
-      ann is already on.
-      bo copies 1 missing post from ann.
-      bo is available again, with 1 post.
-      ann and bo record who is running: ann and bo.
-
-    """
 }
