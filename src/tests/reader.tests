@@ -12,6 +12,10 @@ import ./rough_runs { Mishaps, Runs, for_each_run }
 // `H copies N missing post from H`. Punctuation and plurals are left to the tests of whole stories.
 data Sentence { form: Text, groups: List<List<HostId>>, number: Int }
 
+// The hosts that it names first, and the first of those.
+fn Sentence.subjects(self) -> List<HostId> { @groups.first() else [] }
+fn Sentence.subject(self) -> HostId { @subjects().first() else 0 }
+
 fn take_apart(line: Str) -> Sentence {
   var form = List<Text>(), groups = List<List<HostId>>(), number = 0
   for token in without_asides(line).words() {
@@ -41,9 +45,6 @@ fn without_asides(line: Str) -> Text {
 }
 
 const punctuation = ascii_set(",.:\"[]")
-
-// How a returning host's wait may end.
-const open_board_form = " The board is open at H so the wait ends when the delayed messages arrive"
 
 // What the reader has been told of one host.
 data Belief {
@@ -94,15 +95,27 @@ fn listed(host: Host) -> List<HostId> {
 
 // `before` has the hosts as they were before the action, and `after` is how it ended.
 fn Reader.read_line(edit self, line: Str, before: [Host], after: Simulation) {
-  Sentence { form, groups, number } = take_apart(line)
-  @forms_read.add(form)
+  sentence = take_apart(line)
+  @forms_read.add(sentence.form)
+
+  // Each of these returns whether the line is on its subject.
   hosts = after.cluster.hosts
-  subjects = groups.first() else []
-  id = subjects.first() else 0
+  is_understood = @read_departure(sentence, before)
+    or @read_return(sentence, before, after)
+    or @read_restart_reason(sentence, before, hosts)
+    or @read_post(sentence, hosts)
+    or @read_wait(line)
+    or @read_reply(sentence, after.held)
+    or @read_state(sentence, line, hosts)
+  if not is_understood { panic("the reader doesn't understand: {line}") }
+}
+
+fn Reader.read_departure(edit self, sentence: Sentence, before: [Host]) -> Bool {
+  id = sentence.subject()
   phase = @beliefs[id].phase
-  match form.trim_suffix(open_board_form) {
+  match sentence.form {
     "H goes off" | "H goes off leaving N post unacknowledged" => {
-      expect phase is not :off and number == @beliefs[id].pending.size
+      expect phase is not :off and sentence.number == @beliefs[id].pending.size
       @beliefs[id] = Belief { phase: :off, running: [] }
     }
     "No host is available so the board is closed" => {
@@ -110,6 +123,21 @@ fn Reader.read_line(edit self, line: Str, before: [Host], after: Simulation) {
       @is_open = false
       @last_down = before.filter(host => host.phase is :available).map(host => host.id)
     }
+    "H is retired" => {
+      expect phase is :off and not @retired.has(id)
+      @retired.add(id)
+    }
+    else => return false
+  }
+
+  true
+}
+
+fn Reader.read_return(edit self, sentence: Sentence, before: [Host], after: Simulation) -> Bool {
+  Sentence { form, groups, number } = sentence
+  id = sentence.subject()
+  phase = @beliefs[id].phase
+  match form {
     "H is back with N post Its record lists H" => {
       expect not @retired.has(id)
       expect phase is :off and number == texts(before[id].record).size
@@ -120,7 +148,7 @@ fn Reader.read_line(edit self, line: Str, before: [Host], after: Simulation) {
       expect phase is :returning and number > 0 and groups[1] != [id]
       expect not @retired.has(groups[1][0])
       expect not after.held.has(Link { from: groups[1][0], to: id })
-      expect texts(hosts[groups[1][0]].record).size >= number
+      expect texts(after.cluster.hosts[groups[1][0]].record).size >= number
       @beliefs[id].post_count += number
     }
     "H reopens the board with N post" | "H is available again with N post" => {
@@ -130,6 +158,16 @@ fn Reader.read_line(edit self, line: Str, before: [Host], after: Simulation) {
       if not @is_open { (@reopener, @reopened_with) = (id, number) }
       @is_open = true
     }
+    else => return false
+  }
+
+  true
+}
+
+fn Reader.read_restart_reason(self, sentence: Sentence, before: [Host], hosts: [Host]) -> Bool {
+  Sentence { form, groups, .. } = sentence
+  subjects = sentence.subjects()
+  match form {
     "Only H could have failed last" => expect subjects.size == 1 and subjects == @last_down
     "Only H could have failed last and their copies are now combined" => {
       expect subjects.size > 1 and @last_down.all(last => subjects.has(last))
@@ -142,7 +180,7 @@ fn Reader.read_line(edit self, line: Str, before: [Host], after: Simulation) {
         expect subjects.has(other) and posts_among([@reopener, other], hosts).size > @reopened_with
       }
 
-      expect @surviving().all(text => texts(hosts[@reopener].record).has(text))
+      expect @surviving().all(((_, text)) => texts(hosts[@reopener].record).has(text))
     }
     "The record can't rule out H now retired so every remaining host has answered" => {
       expect subjects.all(each => @retired.has(each)) and @surviving().size <= @reopened_with
@@ -150,64 +188,127 @@ fn Reader.read_line(edit self, line: Str, before: [Host], after: Simulation) {
     "The record show that H went down earlier" => {
       expect not @last_down.any(last => subjects.has(last))
     }
+    else => return false
+  }
+
+  true
+}
+
+fn Reader.read_post(edit self, sentence: Sentence, hosts: [Host]) -> Bool {
+  id = sentence.subject()
+  text = "{sentence.number}"
+  match sentence.form {
     "H acknowledges N stored at H" => {
-      expect phase is :available and groups[1].has(id)
+      holders = sentence.groups[1]
+      expect @beliefs[id].phase is :available and holders.has(id)
 
       // It counts only copies that still exist, and leaves out no available host.
-      for holder in groups[1] {
-        expect not @retired.has(holder) and texts(hosts[holder].record).has("{number}")
+      for holder in holders {
+        expect not @retired.has(holder) and texts(hosts[holder].record).has(text)
       }
 
-      for other, belief in @beliefs {
-        expect belief.phase is not :available or groups[1].has(other)
-      }
+      for other, belief in @beliefs { expect belief.phase is not :available or holders.has(other) }
 
-      expect @beliefs[id].pending.first() == "{number}"
+      expect @beliefs[id].pending.first() == text
       @beliefs[id].pending.remove(0)
-      @acknowledged.push((id, "{number}"))
+      @acknowledged.push((id, text))
     }
-    "H record who is running H" => for subject in subjects {
-      expect hosts[subject].phase is :available
-      @beliefs[subject].running = groups[1]
-    }
-    "H wait for H which might hold newer post"
-      | "H wait for H which might hold newer post The record can't rule out H now retired" =>
-        @read_wait(line, groups, :returning)
+    "Lost H N" => @lost.push((id, text))
+    "N H N" => expect hosts[id].record.entries[id].posts.any(post => post.text == text)
+    "There are no post" => {}
+    else => return false
+  }
+
+  true
+}
+
+// A wait's first sentence names the hosts. A returning host's may go on with up to two remarks.
+fn Reader.read_wait(edit self, line: Str) -> Bool {
+  var sentences = line.split_text(". ").map(part => take_apart(part))
+  Sentence { form, groups, number } = sentences.remove(0)
+  phase: Phase = match form {
+    "H wait for H which might hold newer post" => :returning
     "H wait for H to store a post or to be reported down"
-        | "H wait for H to store the first of N post or to be reported down" => {
-      @read_wait(line, groups, :available)
-      expect form.contains("first of") == (number > 1)
-      for subject in subjects { @beliefs[subject].told_pending = max(number, 1) }
-    }
+      | "H wait for H to store the first of N post or to be reported down" => :available
+    else => return false
+  }
+
+  not_ruled_out = take_remark(edit sentences, "The record can't rule out H now retired")
+  open_at = take_remark(
+    edit sentences,
+    "The board is open at H so the wait ends when the delayed messages arrive",
+  )
+  expect sentences.is_empty()
+  expect phase is :returning or (not_ruled_out.is_empty() and open_at.is_empty())
+  expect form.contains("first of") == (number > 1)
+
+  for id in groups[0] {
+    edit belief = @beliefs[id]
+    expect belief.phase == phase
+    belief.awaited = groups[1]
+    belief.awaited_off = groups[1].filter(other => line.contains("{host_names[other]} (off)"))
+    belief.awaited_retired =
+      groups[1].filter(other => line.contains("{host_names[other]} (retired, notice delayed)"))
+    belief.not_ruled_out = not_ruled_out
+    belief.open_at = open_at
+    if phase is :available { belief.told_pending = max(number, 1) }
+  }
+
+  true
+}
+
+// If the next sentence has this form, removes it and returns the hosts that it names.
+fn take_remark(edit sentences: List<Sentence>, form: Str) -> List<HostId> {
+  if sentences.first()?.form == form { sentences.remove(0).subjects() } else { [] }
+}
+
+// The lines that answer a drop, or an action that's refused or needless.
+fn Reader.read_reply(self, sentence: Sentence, held: Set<Link>) -> Bool {
+  id = sentence.subject()
+  phase = @beliefs[id].phase
+  match sentence.form {
     "H is already on" => expect phase is not :off
     "H is already off" | "Refused H is off" => expect phase is :off and not @retired.has(id)
-    "H is retired" => {
-      expect phase is :off and not @retired.has(id)
-      @retired.add(id)
-    }
-    "H is already retired" | "Refused H is retired" | "H retired" => expect @retired.has(id)
+    "H is already retired" | "Refused H is retired" => expect @retired.has(id)
+    "Refused H isn't available yet" => expect phase is :returning
     "Refused no host would be left" => {}
     "Messages on their way from H to H are dropped" | "Refused the link from H to H isn't held" => {
-      expect after.held.has(Link { from: id, to: groups[1][0] }) == form.ends_with("dropped")
+      link = Link { from: id, to: sentence.groups[1][0] }
+      expect held.has(link) == sentence.form.ends_with("dropped")
     }
-    "Lost H N" => @lost.push((id, "{number}"))
-    "Refused H isn't available yet" => expect phase is :returning
+    else => return false
+  }
+
+  true
+}
+
+// The lines of a status, and the news of a record.
+fn Reader.read_state(edit self, sentence: Sentence, line: Str, hosts: [Host]) -> Bool {
+  Sentence { form, groups, number } = sentence
+  id = sentence.subject()
+  match form {
     "The board is open and has acknowledged N post"
         | "The board is closed and has acknowledged N post" => {
       expect form.contains("open") == @is_open and number == @acknowledged.size
       expect line.ends_with(" ({@lost.size} lost).") == not @lost.is_empty()
     }
-    "N H N" => expect hosts[id].record.entries[id].posts.any(post => post.text == "{number}")
-    "There are no post" => {}
-    else => {
-      expect form == "H {phase} N post record lists H" and not @retired.has(id)
+    "H retired" => expect @retired.has(id)
+    _ if form == "H {@beliefs[id].phase} N post record lists H" => {
+      expect not @retired.has(id)
       expect number == texts(hosts[id].record).size and groups[1] == listed(hosts[id])
     }
+    "H record who is running H" => for subject in groups[0] {
+      expect hosts[subject].phase is :available
+      @beliefs[subject].running = groups[1]
+    }
+    else => return false
   }
+
+  true
 }
 
-fn Reader.surviving(self) -> List<Text> {
-  @acknowledged.filter(post => not @lost.has(post)).map(((_, text)) => text)
+fn Reader.surviving(self) -> List<(HostId, Text)> {
+  @acknowledged.filter(post => not @lost.has(post))
 }
 
 fn posts_among(ids: [HostId], hosts: [Host]) -> Set<Text> {
@@ -218,18 +319,6 @@ fn posts_among(ids: [HostId], hosts: [Host]) -> Set<Text> {
 fn Reader.expect_copied(self, ids: [HostId], before: [Host], after: [Host]) {
   held = posts_among(ids, before)
   expect held.size <= @reopened_with and posts_among([@reopener], after).has_all(held)
-}
-
-fn Reader.read_wait(edit self, line: Str, groups: [List<HostId>], phase: Phase) {
-  for id in groups[0] {
-    expect @beliefs[id].phase == phase
-    @beliefs[id].awaited = groups[1]
-    @beliefs[id].awaited_off = groups[1].filter(other => line.contains("{host_names[other]} (off)"))
-    @beliefs[id].awaited_retired =
-      groups[1].filter(other => line.contains("{host_names[other]} (retired, notice delayed)"))
-    @beliefs[id].not_ruled_out = if line.contains("can't rule out") { groups[2] } else { [] }
-    @beliefs[id].open_at = if line.contains("is open at") { groups[groups.size - 1] } else { [] }
-  }
 }
 
 fn Reader.expect_to_know(edit self, cluster: Cluster) {
@@ -321,7 +410,7 @@ fn Reader.follow(edit self, edit simulation: Simulation, action: Action, max_del
     for edit belief in @beliefs { belief.awaited = [] }
   }
 
-  surviving = @acknowledged.filter(post => not @lost.has(post))
+  surviving = @surviving()
   told_count = @lost.size
   for line in story.lines() { @read_line(line, before, simulation) }
 
