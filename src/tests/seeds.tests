@@ -1,4 +1,4 @@
-// What a seed decides, and what doesn't change how it plays. test/run.sh has more pins.
+// What a seed decides, and what doesn't change how it plays. test/pinned_output.sh has more pins.
 import crc
 import server/scenarios
 import ../main { expect_transcript, story_of, with_tool }
@@ -29,7 +29,7 @@ fn changes_nothing(simulation: Simulation, action: Action) -> Bool {
 // What happened, without the waits or the hosts that an acknowledgment counts. The narrator works
 // those out from how things stand, and they have been reworded since the checksums below were
 // taken. Leaving them out lets the checksums show that the hosts still do the same things in the
-// same order. The reader checks the words that are left out, and test/run.sh pins them.
+// same order. The reader checks the words that are left out, and test/pinned_output.sh pins them.
 fn events_in(story: Str) -> Text {
   story.lines()
     .filter(line => not line.contains(" wait"))
