@@ -93,8 +93,8 @@ pub fn Narrator.reopened(edit self, host: Host, cluster: Cluster) {
 
   @told_open = proof_only(true)
   @say("{@names[host.id]} reopens the board with {posts(host.record.post_count())}.")
-  if host.must_ask_everyone() {
-    return @say("  {@doubt_of(host)}, so every remaining host has answered.")
+  if @doubt_of(host) is some(doubt) {
+    return @say("  {doubt}, so every remaining host has answered.")
   }
 
   group = host.record.listed()
@@ -117,8 +117,9 @@ pub fn Narrator.reopened(edit self, host: Host, cluster: Cluster) {
   }
 }
 
-// Why a returning host has to ask everyone.
-fn Narrator.doubt_of(self, host: Host) -> Text {
+// Why a returning host has to ask everyone, if it does. The caller ends the sentence.
+fn Narrator.doubt_of(self, host: Host) -> Text? {
+  if not host.must_ask_everyone() { return none }
   retired = host.record.listed().filter(other => host.record.knows_retired(other))
   "The records can't rule out {@list(retired)}, now retired"
 }
@@ -128,10 +129,6 @@ pub fn Narrator.rejoined(edit self, host: Host) {
 
   @say("{@names[host.id]} is available again, with {posts(host.record.post_count())}.")
 }
-
-// If the post has to wait, that's its answer, even where the wait reads as it did for an earlier
-// one.
-pub fn Narrator.took_post(edit self, id: HostId) { @told_waits[id] = none }
 
 pub fn Narrator.acknowledged(edit self, host: Host, text: Str, cluster: Cluster) {
   // The host's record can still list one that's retired, whose copy is gone.
@@ -147,8 +144,10 @@ pub fn Narrator.refused(edit self, host: Host) {
   @say("Refused: {@names[host.id]} {state}.")
 }
 
-pub fn Narrator.already(edit self, id: HostId, state: Str) {
-  @say("{@names[id]} is already {state}.")
+// For an `on`, `off` or `retire` that the host didn't need.
+pub fn Narrator.already(edit self, host: Host) {
+  state = if host.is_retired { "retired" } else if host.phase is :off { "off" } else { "on" }
+  @say("{@names[host.id]} is already {state}.")
 }
 
 pub fn Narrator.show_board(edit self, host: Host) {
@@ -179,6 +178,9 @@ fn Narrator.status_of(self, host: Host) -> Text {
   if host.is_retired { return "retired" }
   "{host.phase}, {posts(host.record.post_count())}, record lists {@list(host.record.listed())}"
 }
+
+// Says nothing itself, but has the next `explain` tell the host's wait even if it hasn't changed.
+pub fn Narrator.forget_told_wait(edit self, id: HostId) { @told_waits[id] = none }
 
 // Tells of the records and waits that have changed, or with `repeats_waits`, of every wait.
 pub fn Narrator.explain(edit self, cluster: Cluster, repeats_waits: Bool) {
@@ -223,16 +225,19 @@ fn Narrator.wait_of(self, host: Host, cluster: Cluster) -> Text? {
     return "for {named} to store {oldest}, or to be reported down."
   }
 
-  doubt = if host.must_ask_everyone() { " {@doubt_of(host)}." } else { "" }
-  "for {named}, which might hold newer posts.{doubt}{@way_in(awaited, cluster)}"
+  var wait = "for {named}, which might hold newer posts."
+  if @doubt_of(host) is some(doubt) { wait.add(" {doubt}.") }
+  if @way_in(awaited, cluster) is some(way) { wait.add(" {way}.") }
+  wait
 }
 
 // A returning host that hasn't heard from the open board may name only hosts that can't let it in.
-fn Narrator.way_in(self, awaited: [HostId], cluster: Cluster) -> Text {
+// This then says where the board is open. The caller ends the sentence.
+fn Narrator.way_in(self, awaited: [HostId], cluster: Cluster) -> Text? {
   available =
     cluster.hosts.filter_map(host => if host.phase is :available { host.id } else { none })
-  if available.is_empty() or awaited.any(id => available.has(id)) { return "" }
-  " The board is open at {@list(available)}, so the wait ends when the delayed messages arrive."
+  if available.is_empty() or awaited.any(id => available.has(id)) { return none }
+  "The board is open at {@list(available)}, so the wait ends when the delayed messages arrive"
 }
 
 fn why_awaited(host: Host) -> Text {

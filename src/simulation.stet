@@ -205,7 +205,7 @@ fn Simulation.switch_on(edit self, ids: [HostId]) -> Bool {
     }
 
     if @cluster.hosts[id].phase is not :off {
-      @narrator.already(id, "on")
+      @narrator.already(@cluster.hosts[id])
     } else if @cluster.hosts[id].is_retired {
       @narrator.refused(@cluster.hosts[id])
     } else {
@@ -238,7 +238,7 @@ fn Simulation.switch_off(edit self, ids: [HostId]) -> ignorable Bool {
     invariant if are_idle(old @cluster.hosts) { are_idle(@cluster.hosts) }
 
     if @cluster.hosts[id].phase is :off {
-      @narrator.already(id, if @cluster.hosts[id].is_retired { "retired" } else { "off" })
+      @narrator.already(@cluster.hosts[id])
     } else {
       @narrator.went_off(@cluster.hosts[id])
       @cluster.switch_off(id)
@@ -290,7 +290,7 @@ fn Simulation.retire(edit self, ids: [HostId]) -> Bool {
       }
 
     if @cluster.hosts[id].is_retired {
-      @narrator.already(id, "retired")
+      @narrator.already(@cluster.hosts[id])
     } else {
       @cluster.retire(id)
       @narrator.retired(id)
@@ -313,7 +313,9 @@ fn Simulation.post(edit self, id: HostId, text: Str) -> Bool {
 
   if not @admits_users(id) { return false }
   @cluster.post(id, text)
-  @narrator.took_post(id)
+
+  // If the post has to wait, that's its answer, even where the wait reads as it did before.
+  @narrator.forget_told_wait(id)
   @finish_work(id)
   true
 }
