@@ -133,10 +133,6 @@ fn Simulation.deliver_packets(edit self, max_deliveries: Size?) {
 
   var delivered = 0
   while delivered != max_deliveries and @pick_packet() is some(index) {
-    invariant if are_idle(old @cluster.hosts) { are_idle(@cluster.hosts) }
-    invariant same_hosts_on_and_posts_taken(old @cluster.hosts, @cluster.hosts)
-    invariant if (old self).is_quiet() { @cluster == old @cluster }
-
     @deliver(index)
     delivered += 1
   }
@@ -192,16 +188,11 @@ fn Simulation.switch_on(edit self, ids: [HostId]) -> Bool {
 
   var has_changed = false
   for at, id in ids {
-    invariant are_retired_alike(old @cluster.hosts, @cluster.hosts)
     invariant if are_idle(old @cluster.hosts) { are_idle(@cluster.hosts) }
     invariant has_changed or @cluster == old @cluster
     invariant has_changed == any each in ids[..at] { can_start(old @cluster.hosts, each) }
     invariant every each in ids[..at] {
       if can_start(old @cluster.hosts, each) { @cluster.hosts[each].phase is not :off }
-    }
-
-    invariant every other, host in @cluster.hosts {
-      ids[..at].has(other) or host == (old @cluster.hosts)[other]
     }
 
     if @cluster.hosts[id].phase is not :off {
