@@ -47,13 +47,13 @@
   because that host is waiting too.
 
 ### Posts
-- A host acknowledges its posts in order, and never one that it took before it last went off.
 - An acknowledgment names the hosts that its own host's record lists, even those that are off, but
   none that's retired, whether or not the notice has come.
 - A read shows all that the host holds, and neither hides nor marks unacknowledged posts. Such a
   post stays on the disks that it reached, so it can be read, be missing after a restart, and appear
   again.
-- A post comes after all that its host held when it was written. Ties go by the order of the hosts.
+- The board orders posts by how many their hosts held when they were written. Ties go by the order
+  of the hosts.
 - A post is stored as it's written, but a tab, another control character or a direction mark in it
   is shown as U+FFFD.
 
@@ -75,9 +75,8 @@
   after a restart, even if its own notice is held.
 
 ### Random runs
-- A random run doesn't always let messages arrive between actions, so only its seed repeats it, and
-  not a script of its lines. It ends by releasing any held link and switching every remaining host
-  on.
+- Only its seed repeats a random run, and not a script of its lines. It ends by releasing any held
+  link and switching every remaining host on.
 - With `--retire N`, a retirement takes the place of a step. The run is cut into N equal stretches,
   and one remaining host is retired in each, so there are fewer than N only if there are fewer
   steps.

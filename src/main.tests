@@ -4,6 +4,7 @@ import shlex
 import server/scenarios { CommandResult, run_command, write_file }
 
 const evening: [u8] = embed "../examples/evening.txt"
+const readme: [u8] = embed "../README.md"
 
 pub fn with_tool(scene: fn()) {
   scenarios.run(main, autostart: false, files: [("lone", "hosts ann\nread ann\n")], scene)
@@ -61,6 +62,19 @@ test "a script in a file plays an evening from its first post to the restart" wi
 
       """
     expect run_command("run evening.txt") == CommandResult { stdout: story }
+  })
+}
+
+// The text as README.md would show it, in a block of its own.
+fn as_sample(text: Str) -> Text {
+  lines = text.lines().map(line => if line.is_empty() { "" } else { "    {line}" })
+  "\n\n{lines.join("\n")}\n\n"
+}
+
+test "the README shows its script, and all that the script prints" with scenarios {
+  with_tool(() => {
+    expect readme.contains(as_sample(evening.utf8_lossy()))
+    expect readme.contains(as_sample(story_of(evening, 1)))
   })
 }
 
